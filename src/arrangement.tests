@@ -1,0 +1,58 @@
+test "notes come back in order, with their spelling, time and marking" {
+  text =
+    "\u{feff}2 1 Db4  # the end\r\n\n1 2.5 G5:RH C#3\ntempo 120\nbeats 3\ntempo 60 from 2\n2 2 C4"
+  expect read(text).notes == [
+    Note { bar: 1, beat: "2.5", name: "C#3", pitch: 49, ms: 2250, marking: none },
+    Note { bar: 1, beat: "2.5", name: "G5", pitch: 79, ms: 2250, marking: :right_hand },
+    Note { bar: 2, beat: "1", name: "Db4", pitch: 61, ms: 3000, marking: none },
+    Note { bar: 2, beat: "2", name: "C4", pitch: 60, ms: 4000, marking: none },
+  ]
+}
+
+test "the usual tower has four octaves, without the lowest C sharp" {
+  piece = read("")
+  expect piece.notes.is_empty() and piece.limit == 400
+  expect piece.tower.bells.size == 48 and not piece.tower.bells.has(49)
+  expect piece.tower.pedals == Set.of(piece.tower.bells.keys().filter(pitch => pitch <= 67))
+}
+
+test "settings describe the tower and the player" {
+  piece = read("bells Bb2 C3-D3\npedals\nhands reach 900\nfeet speed 7\nfeet stroke 8\nlimit 50")
+  expect piece.tower == Tower { bells: Set.of<Pitch>([46, 48, 49, 50]), pedals: Set() }
+  expect piece.hands == Ability { reach: 900 } and piece.feet == Ability { speed: 7, stroke: 8 }
+  expect piece.limit == 50
+}
+
+fn mistake(text: Str) -> Text {
+  _ = read(text) catch e { return "{e.line}: {e.message}" }
+  "accepted"
+}
+
+expect mistake("\n1 1") == "2: expected a setting, or a bar, a beat and notes"
+expect mistake("tempi 90 from 2") == "1: expected a setting, or a bar, a beat and notes"
+expect mistake("1 1 H4") == "1: expected a pitch such as C4, F#3 or Bb5, but found 'H4'"
+expect mistake("1 1 C4:") == "1: expected LH, RH, LF or RF, but found ''"
+expect mistake("1 0 C4") == "1: expected a beat such as 2, 2.5 or 2+1/3, but found '0'"
+expect mistake("1 4 C4\nbeats 3") == "1: bar 1 has no beat 4"
+expect mistake("1000000 1 C4") == "1: expected a bar from 0 to 999999, but found '1000000'"
+expect mistake("1 1.5 C#4\n1 1+1/2 Db4") == "2: Db4 is already struck at that time"
+expect mistake("tempo 0") == "1: a tempo is 1 to 9999"
+expect mistake("tempo fast") == "1: expected a number, but found 'fast'"
+expect mistake("beats 0") == "1: a bar has 1 to 999 beats"
+expect mistake("tempo 90 at 3") == "1: expected 'from' and a bar, but found 'at 3'"
+expect mistake("tempo 90\ntempo 80") == "2: that's already been set"
+expect mistake("pedals\npedals C3") == "2: that's already been set"
+expect mistake("bells C7-C3") == "1: expected a range from low to high, but found 'C7-C3'"
+expect mistake("hands size 9") == "1: expected reach, speed or stroke, but found 'size'"
+expect mistake("feet speed 0") == "1: expected a number from 1 to 999999, but found '0'"
+
+const sample = "bells C3-C7\nfeet reach 9\ntempo 90 from 2\nbeats 3\n1 2+1/3 C#4:LH # a\n2 1.5 E4"
+
+test "damaged text is read, or refused at one of its lines" (at: u8, inserted: Text, cut: Bool) {
+  split = Int(at) % sample.size
+  text = sample[..split] + inserted + if cut { "" } else { sample[split..] }
+  _ = read(text) catch e {
+    expect 1 <= e.line <= text.lines().size
+    return
+  }
+}
