@@ -1,0 +1,2 @@
+# Her module needs no packages.
+# files: legacy/carillon.py
