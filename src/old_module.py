@@ -3,7 +3,7 @@
 import dataclasses
 
 import carillon
-from stet import Limb
+from stet import Limb, Link
 
 LABELS = {
     Limb.left_hand: carillon.LEFT_HAND,
@@ -31,6 +31,17 @@ class Prices:
 
     def efforts(self, attempts):
         return self.prices.efforts([(each.ms, each.pitch, LABELS.get(each.limb)) for each in attempts])
+
+    def strike(self, limb, pitch):
+        return self.prices.strike(LABELS[limb], pitch)
+
+    def link(self, limb, start, end, gap):
+        label = LABELS[limb]
+        move = self.prices.move(label, start, end, gap)
+        return Link(move, self.prices.stance(carillon.PARTNER[label], start, end, gap))
+
+    def rest_ms(self):
+        return self.prices.rest
 
 
 def split(notes):

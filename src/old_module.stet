@@ -8,6 +8,10 @@ pub type Effort = u32
 // A note that's given to a limb, or left out.
 pub data Attempt { ms: Size, pitch: Pitch, limb: Limb? }
 
+// What a limb's latest note adds to the price of a later one: `move` if the same limb plays it, and
+// `stance` if the other hand or foot does. Each is none if she can't do that.
+pub data Link { move: Effort?, stance: Effort? }
+
 // Her prices at one tower.
 pub foreign type Prices
 
@@ -22,6 +26,15 @@ pub port OldModule {
   // The price of each attempt, or none if it's left out or she can't get to it.
   Prices.efforts(self, attempts: [Attempt]) readonly -> List<Effort?> fails glue.LibraryError
     guarded claim if succeeds { result.size == attempts.size }
+
+  // The parts of those prices, for the search. An effort is a strike and at most two links.
+  Prices.strike(self, limb: Limb, pitch: Pitch) readonly -> Effort fails glue.LibraryError
+
+  Prices.link(self, limb: Limb, from: Pitch, to: Pitch, gap_ms: Int) readonly -> Link
+    fails glue.LibraryError
+
+  // After this long, a note has no bearing on later ones.
+  Prices.rest_ms(self) readonly -> u32 fails glue.LibraryError
 }
 
 pub fn prices_for(piece: Arrangement) -> Prices {

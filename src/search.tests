@@ -1,0 +1,82 @@
+import ./arrangement { Arrangement }
+import ./assignment
+import ./old_module
+import ./samples { Sample }
+
+fn searched(piece: Arrangement, width: Width = usual_width) -> List<Limb?> {
+  prices = old_module.prices_for(piece)
+  var searcher = Searcher(prices, piece.tower, width)
+  searcher.limbs_for(piece.notes)
+}
+
+fn labels(text: Str, width: Width = usual_width) -> Text {
+  searched(arrangement.read(text), width).map(limb => limb?.label else "-").join(" ")
+}
+
+expect labels("") == ""
+expect labels("1 1 C3 G3 E4 C5") == "LF RF LH RH"
+expect labels("1 1 C#3 C6:LF") == "- -"
+expect labels("1 1 C5:LH E5:LH") == "LH -"
+
+test "the hands alternate in a run that's too fast for one" {
+  expect labels("tempo 120\n1 1 C5\n1 1.25 D5\n1 1.5 E5\n1 1.75 F5") == "LH RH LH RH"
+}
+
+test "a foot takes a note when both fists are busy, if it has a pedal" {
+  expect labels("1 1 G4 C5 E5") == "RF LH RH"
+  expect labels("1 1 A4 C5 E5").count("-") == 1
+}
+
+test "a note's limb depends on what comes later" {
+  expect labels("1 1 C6") == "RH"
+  expect labels("1 1 C6\n1 1.2 C7") == "LH RH"
+}
+
+test "even the narrowest search keeps a limb free for a marked note" {
+  expect labels("1 1 C6\n1 1.1 D6:RH", width: 1) == "LH RH"
+  expect labels("1 1 C6\n1 1.1 A4:LH C6:RH", width: 1) == "- LH RH"
+  expect labels("1 1 A4 C6:LH", width: 1) == "- LH"
+}
+
+test "a marked note that can't be played anyway doesn't hold a limb" {
+  expect labels("1 1 E6 C7\n1 1.2 A4:LH E6:LH") == "LH RH - LH"
+}
+
+// Marked notes that are unplayable, all notes that are, and effort, as her module prices them.
+fn score(piece: Arrangement, prices: Prices, limbs: [Limb?]) -> (Int, Int, Int) {
+  strokes = assignment.priced(prices, piece.tower, piece.notes, limbs)
+  var marked = 0
+  for index, note in piece.notes {
+    if note.marking is not none and strokes[index] is none { marked += 1 }
+  }
+
+  (marked, assignment.unplayable(strokes), assignment.effort(strokes))
+}
+
+test "no assignment of a short phrase is better than the search's" (drawn: [Sample; 5]) {
+  set_time_limit(120s)
+  piece = samples.piece_of(drawn)
+  prices = old_module.prices_for(piece)
+  found = score(piece, prices, searched(piece))
+  var best = found
+  for code in 0..5.pow(piece.notes.size) {
+    limbs = List.filled_by(piece.notes.size, i => Limb.all.get(code / 5.pow(i) % 5))
+    best = min(best, score(piece, prices, limbs))
+  }
+
+  expect found == best
+}
+
+test "her module can play every limb that the search gives" (drawn: List<Sample>) {
+  piece = samples.piece_of(drawn)
+  limbs = searched(piece, width: 20)
+  strokes = assignment.priced(old_module.prices_for(piece), piece.tower, piece.notes, limbs)
+  expect strokes.map(stroke => stroke?.limb) == limbs
+}
+
+test "unmarked notes never cost a marked one its place" (drawn: List<Sample>) {
+  piece = samples.piece_of(drawn)
+  prices = old_module.prices_for(piece)
+  alone = Arrangement { ..piece, notes: piece.notes.filter(note => note.marking is not none) }
+  expect score(piece, prices, searched(piece)).0 == score(alone, prices, searched(alone)).0
+}
