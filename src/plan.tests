@@ -1,0 +1,58 @@
+import ./samples { Sample }
+
+fn labels(strokes: [Stroke?]) -> Text { strokes.map(each => each?.limb.label else "-").join(" ") }
+
+test "a run that the split can't play is shared between the hands" {
+  plan = make(arrangement.read("tempo 120\n1 1 C5\n1 1.25 D5\n1 1.5 E5\n1 1.75 F5"))
+  expect labels(plan.split) == "RH - RH -" and labels(plan.chosen) == "LH RH LH RH"
+}
+
+test "the split is kept in a phrase where the search does worse, even if another is unplayable" {
+  piece = arrangement.read("1 1 C5\n1 1.3 A4\n3 1 C5 E5")
+  prices = old_module.prices_for(piece)
+  var searcher = Searcher(prices, piece.tower, width: 1)
+  greedy = priced(prices, piece.tower, piece.notes, searcher.limbs_for(piece.notes))
+  plan = make(piece, width: 1)
+  expect effort(greedy[..2]) > effort(plan.split[..2])
+  expect labels(plan.split) == "RH LH RH -" and labels(plan.chosen) == "RH LH LH RH"
+}
+
+test "a phrase ends only at a full rest" {
+  notes = arrangement.read("1 1 C5\n1 1.999 C5\n1 2.999 C5\n1 3 C5").notes
+  expect phrase_end(notes, 0, 1000) == 2 and phrase_end(notes, 2, 1000) == 4
+}
+
+test "both scores are what her module gives for the piece as a whole" (drawn: List<Sample>) {
+  piece = samples.piece_of(drawn)
+  plan = make(piece, width: 2)
+  prices = old_module.prices_for(piece)
+  chosen_limbs = plan.chosen.map(stroke => stroke?.limb)
+  expect priced(prices, piece.tower, piece.notes, chosen_limbs) == plan.chosen
+  expect priced(prices, piece.tower, piece.notes, plan.split_limbs.map(limb => some(limb)))
+    == plan.split
+}
+
+// This goes by her body and the keyboard, and asks her module nothing.
+test "no limb is in two places at once, or moves faster than she can" (drawn: List<Sample>) {
+  plan = make(samples.piece_of(drawn))
+  for j, later in plan.notes {
+    limb = plan.chosen[j]?.limb else continue
+    (key_mm, reach_mm, speed, stroke_ms) = if limb.is_foot {
+      (86, 800, 1200, 250)
+    } else {
+      (46, 1150, 2000, 140)
+    }
+
+    for i, earlier in plan.notes[..j] {
+      mm = (key_number(later.name) - key_number(earlier.name)).abs() * key_mm
+      gap_ms = later.ms - earlier.ms
+      if plan.chosen[i]?.limb == limb { expect (gap_ms - stroke_ms) * speed >= mm * 1000 }
+      if plan.chosen[i]?.limb == limb.partner and gap_ms == 0 { expect mm <= reach_mm }
+    }
+  }
+}
+
+// The samples' only sharp has no bell.
+fn key_number(name: Str) -> Int {
+  7 * (name[1] - '0') + ("CDEFGAB".find(name[0]) else panic("that's a letter"))
+}
