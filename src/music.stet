@@ -1,4 +1,5 @@
 // Pitches, limbs, notes and the tower, and which limb may play what.
+import ./timing { Bar }
 
 // A MIDI number, from C0 to G9. C4 is 60.
 pub type Pitch = Int where 12 <= it <= 127
@@ -11,7 +12,7 @@ pub table Limb | label: Str | is_foot: Bool | partner: Limb {
 }
 
 pub data Note {
-  bar: Int,
+  bar: Bar,
   beat: Text,  // as she wrote it
   name: Text,  // as she wrote it, since C#4 and Db4 are one pitch
   pitch: Pitch,

@@ -1,0 +1,101 @@
+// Writes a plan out: the annotated notes, both scores and the bars that remain too demanding.
+import unicode
+import ./arrangement { Arrangement }
+import ./assignment { Stroke, effort, unplayable }
+import ./music { Limb, Note, Tower }
+import ./plan { Plan }
+import ./timing { Bar }
+
+pub fn text(piece: Arrangement, made: Plan) -> Text {
+  [note_list(piece.tower, made), scores(made), demanding_bars(piece, made)].join("\n")
+}
+
+fn note_list(tower: Tower, made: Plan) -> Text {
+  var rows: List<List<Text>> = [["bar", "beat", "note", "limb", "effort", "old", "remarks"]]
+  for index, note in made.notes {
+    (stroke, split_limb) = (made.chosen[index], made.split_limbs[index])
+    (limb, points) = if stroke is some(it) { (it.limb.label, "{it.effort}") } else { ("-", "-") }
+    flag = if made.split[index] is none { "!" } else { "" }
+    rows.push([
+      "{note.bar}",
+      note.beat,
+      note.name,
+      limb,
+      points,
+      "{split_limb.label}{flag}",
+      remarks(tower, note, stroke?.limb, split_limb),
+    ])
+  }
+
+  unicode.format_table(rows, [:right, :left, :left, :left, :right])
+}
+
+fn remarks(tower: Tower, note: Note, chosen: Limb?, split_limb: Limb) -> Text {
+  var said = List<Text>()
+  if note.marking is some(marked) { said.push("marked {marked.label}") }
+  match chosen {
+    none => said.push("UNPLAYABLE: {obstacle(tower, note)}")
+    some(limb) if limb == split_limb => {}
+    some(limb) => said.push(change(split_limb.is_foot, limb.is_foot))
+  }
+
+  said.join(", ")
+}
+
+table change(was_foot: Bool, is_foot: Bool) -> Str {
+  false | false => "other hand"
+  true  | true  => "other foot"
+  false | true  => "pedal for baton"
+  true  | false => "baton for pedal"
+}
+
+fn obstacle(tower: Tower, note: Note) -> Str {
+  if not tower.bells.has(note.pitch) { return "no such bell" }
+  marked = note.marking else return "no limb is free within reach"
+  if tower.has_key(marked, note.pitch) { "clashes with another marking" } else { "no such pedal" }
+}
+
+fn scores(made: Plan) -> Text {
+  header: List<Text> = ["", "effort", "unplayable"]
+  rows = [header, score("old split", made.split), score("new assignment", made.chosen)]
+  var lines = unicode.format_table(rows, [:left, :right, :right])
+  if unplayable(made.split) > 0 {
+    lines.add("Unplayable notes add no effort, so playing more of them can raise the score.\n")
+  }
+
+  lines
+}
+
+fn score(name: Str, strokes: [Stroke?]) -> List<Text> {
+  [name, "{effort(strokes)}", "{unplayable(strokes)}"]
+}
+
+fn demanding_bars(piece: Arrangement, made: Plan) -> Text {
+  var bars = Map<Bar, List<Stroke?>>()
+  for index, note in made.notes { bars.get_or_insert(note.bar, []).push(made.chosen[index]) }
+
+  var lines = ""
+  for bar, strokes in bars {
+    reasons = demands(piece, bar, strokes)
+    if not reasons.is_empty() { lines.add("  bar {bar}: {reasons.join(", and ")}\n") }
+  }
+
+  if lines.is_empty() { "No bar is too demanding.\n" } else { "Too demanding:\n{lines}" }
+}
+
+// The reasons why a bar is too demanding, if it is.
+fn demands(piece: Arrangement, bar: Bar, strokes: [Stroke?]) -> List<Text> {
+  var reasons = List<Text>()
+  missed = unplayable(strokes)
+  if missed > 0 {
+    reasons.push(missed.with_noun("unplayable note", "unplayable notes"))
+  }
+
+  // Rounding up makes the whole number exceed her limit just when the exact rate does.
+  rate = (effort(strokes) * piece.timeline.tempo(bar)).ceil_div(60 * piece.timeline.meter(bar))
+  if rate > piece.limit {
+    reasons.push("effort of {rate} a second, over her limit of {piece.limit}")
+  }
+
+  reasons
+}

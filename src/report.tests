@@ -1,0 +1,64 @@
+fn report(source: Str) -> Text {
+  piece = arrangement.read(source)
+  text(piece, plan.make(piece))
+}
+
+fn last_part(source: Str) -> Text { report(source).split_text("\n\n").last() else "" }
+
+test "each change of limb and each unplayable note is explained" {
+  source = """
+    pedals C3 D3 G4
+    1 1 G4 C5 E5
+    1 3 A3 C6:RH
+    2 1 C3 D3
+    3 1 C#3 C6:LF
+    3 3 C5:LH E5:LH
+    4 1 A4 C5 C7
+    """
+  expect report(source) == """
+    bar  beat  note  limb  effort  old  remarks
+      1  1     G4    RF        18  LH   pedal for baton
+      1  1     C5    LH        10  RH   other hand
+      1  1     E5    RH        10  RH!
+      1  3     A3    LH        25  RF!  baton for pedal
+      1  3     C6    RH        10  RH   marked RH
+      2  1     C3    LF        22  LF
+      2  1     D3    RF        27  LF!  other foot
+      3  1     C#3   -          -  LF!  UNPLAYABLE: no such bell
+      3  1     C6    -          -  LF!  marked LF, UNPLAYABLE: no such pedal
+      3  3     C5    LH        10  LH   marked LH
+      3  3     E5    -          -  LH!  marked LH, UNPLAYABLE: clashes with another marking
+      4  1     A4    LH        10  LH
+      4  1     C5    RH        10  RH
+      4  1     C7    -          -  RH!  UNPLAYABLE: no limb is free within reach
+
+                    effort  unplayable
+    old split           82           7
+    new assignment     152           4
+    Unplayable notes add no effort, so playing more of them can raise the score.
+
+    Too demanding:
+      bar 3: 3 unplayable notes
+      bar 4: 1 unplayable note
+
+    """
+}
+
+// A lone C6 costs 10.
+test "a bar is too demanding only above her limit, at its own tempo and meter" {
+  expect last_part("limit 5\nbeats 2\n1 1 C6") == "No bar is too demanding.\n"
+  expect last_part("limit 5\nbeats 2\ntempo 61 from 3\nbeats 1 from 5\n1 1 C6\n3 1 C6\n5 1 C6")
+    == """
+      Too demanding:
+        bar 3: effort of 6 a second, over her limit of 5
+        bar 5: effort of 11 a second, over her limit of 5
+
+      """
+}
+
+expect last_part("limit 2\n0 4 C6 C8")
+  == "Too demanding:\n  bar 0: 1 unplayable note, and effort of 3 a second, over her limit of 2\n"
+
+test "a bar that only the old split couldn't play isn't listed" {
+  expect last_part("1 1 C5 E5") == "No bar is too demanding.\n"
+}
