@@ -1,0 +1,98 @@
+#!/usr/bin/env python3
+"""Runs the built program on long pieces, and checks what it prints against her module."""
+
+import collections
+import dataclasses
+import os
+import pathlib
+import random
+import re
+import subprocess
+import sys
+
+sys.dont_write_bytecode = True
+sys.path.insert(0, str(pathlib.Path(__file__).resolve().parent.parent / "legacy"))
+
+import carillon
+
+LETTERS = "C C# D D# E F F# G G# A A# B".split()
+BELLS, PEDALS = [48, *range(50, 97)], [48, *range(50, 68)]
+LIMIT = 300
+
+Note = collections.namedtuple("Note", "ms pitch marking written")
+
+
+def compose(count, tempo, step, pitches_at, marked_share):
+    """Makes about `count` notes, with a chord from `pitches_at` every `step` sixteenths."""
+    notes, sixteenth = [], 0
+    while len(notes) < count:
+        for pitch in sorted(set(pitches_at(sixteenth))):
+            marking = random.choice(list(carillon.PARTNER)) if random.random() < marked_share else None
+            name = f"{LETTERS[pitch % 12]}{pitch // 12 - 1}"
+            written = [str(sixteenth // 16), f"{sixteenth % 16 / 4 + 1:g}", name]
+            notes.append(Note(sixteenth * 15_000 // tempo, pitch, marking, written))
+        sixteenth += step
+    return notes
+
+
+def check(notes, tempo, hand_speed=carillon.HER_HANDS.speed):
+    """Returns the (effort, unplayable) of the old split and of the new assignment."""
+    lines = [" ".join(note.written) + (f":{note.marking}" if note.marking else "") for note in notes]
+    random.shuffle(lines)
+    text = "\n".join([f"tempo {tempo}", f"limit {LIMIT}", f"hands speed {hand_speed}", *lines])
+    run = subprocess.run([os.environ["PROGRAM"]], input=text, text=True, capture_output=True, check=True)
+    listing, scores, demanding = run.stdout.split("\n\n")
+    rows = [line.split() for line in listing.splitlines()[1:]]
+
+    assert [row[:3] for row in rows] == [note.written for note in notes]
+    for note, row in zip(notes, rows):
+        assert (row[3] == "-") == ("UNPLAYABLE:" in row), row
+        assert row[3] == "-" or has_key(row[3], note.pitch), row
+        if note.marking:
+            assert row[3] in ("-", note.marking) and f"marked {note.marking}" in " ".join(row), row
+
+    prices = carillon.Prices(BELLS, PEDALS, dataclasses.replace(carillon.HER_HANDS, speed=hand_speed))
+
+    def efforts(limbs):
+        return prices.efforts(
+            (note.ms, note.pitch, limb if has_key(limb, note.pitch) else None)
+            for note, limb in zip(notes, limbs)
+        )
+
+    old = efforts(carillon.split(note.pitch, note.marking) for note in notes)
+    new = efforts(row[3] for row in rows)
+    assert [row[4] for row in rows] == ["-" if effort is None else str(effort) for effort in new]
+    assert all((row[3] == "-") == (effort is None) for row, effort in zip(rows, new))
+    totals = [(sum(filter(None, each)), each.count(None)) for each in (old, new)]
+    assert [tuple(map(int, line.split()[-2:])) for line in scores.splitlines()[1:3]] == totals
+
+    bars = collections.defaultdict(list)
+    for note, effort in zip(notes, new):
+        bars[note.written[0]].append(effort)
+    too_hard = [bar for bar, each in bars.items() if None in each or sum(each) * tempo > LIMIT * 240]
+    assert re.findall(r"bar (\d+):", demanding) == too_hard
+    return totals
+
+
+def has_key(limb, pitch):
+    return pitch in {"LH": BELLS, "RH": BELLS, "LF": PEDALS, "RF": PEDALS, "-": []}[limb]
+
+
+def tune_and_bass(sixteenth):
+    return [random.randrange(72, 84)] + ([] if sixteenth % 4 else [random.randrange(50, 72)])
+
+
+def anything(_sixteenth):
+    return [random.randrange(46, 99) for _ in range(random.randint(1, 5))]
+
+
+random.seed(1)
+
+# One unbroken phrase of almost an hour, which the old split can play.
+(old_effort, old_missed), (new_effort, new_missed) = check(compose(15_000, 90, 2, tune_and_bass, 0), 90)
+assert old_missed == new_missed == 0 and new_effort < old_effort
+
+# Pieces that nobody could play: too thick, too fast, and for fists that hardly move.
+check(compose(2000, 70, 1, anything, 0.1), 70)
+check(compose(500, 7500, 1, anything, 0.1), 7500)
+check(compose(500, 100, 1, anything, 0.1), 100, hand_speed=1)
