@@ -46,7 +46,10 @@ pub fn make(piece: Arrangement, width: Width = search.usual_width) -> Plan {
   rest_ms = prices.rest_ms()
   var split = List<Stroke?>(), chosen = List<Stroke?>(), start = 0
   while start < piece.notes.size {
+    // The claims hold of the phrases that are done.
     invariant chosen.size == start and start <= piece.notes.size and is_no_harder(chosen, split)
+
+    // Whichever assignment wins a phrase, it came from `priced`.
     invariant every i in 0..start { keeps_rules(piece.tower, piece.notes[i], chosen[i]) }
 
     end = phrase_end(piece.notes, start, rest_ms)

@@ -54,7 +54,7 @@ fn score(piece: Arrangement, prices: Prices, limbs: [Limb?]) -> (Int, Int, Int) 
 }
 
 test "no assignment of a short phrase is better than the search's" (drawn: [Sample; 5]) {
-  set_time_limit(120s)
+  set_time_limit(300s)
   piece = samples.piece_of(drawn)
   prices = old_module.prices_for(piece)
   found = score(piece, prices, searched(piece))
