@@ -15,3 +15,15 @@
 5. I'm never asked to strike two bells at once with one limb, or to go beyond my reach or my speed.
 6. Both scores are in my old module's prices.
 7. Every bar that's still too demanding is listed, and no other.
+
+## Other rules
+- The best assignment leaves out the fewest marked notes, then the fewest notes, and then takes the least effort. So where the old split is unplayable, the new one may score higher, or flag several unmarked notes to save a marked one.
+- The search doesn't know the tune from the accompaniment. To keep a note from being the one that's left out, she marks it.
+- Each phrase keeps the old split unless the search does strictly better there.
+- The silence that ends a phrase is a second, or the time for a limb to cross its keyboard if that's longer.
+- The old split is unplayable at a note if its limb has no key for it or can't get there. Such a note adds no effort, and doesn't move the limb.
+- The notes of a chord are listed and priced from low to high. Times are rounded down to milliseconds.
+- A fist strikes one baton at a time, and a note has no length.
+- One bell written twice at the same time is refused, and so is a setting that's given twice.
+- Tempo and meter change only at bar lines. A pickup goes on the last beats of bar 0.
+- Pitches run from C0 to G9, tempos to 9,999, beats in a bar to 999, and bars and measurements to 999,999. A beat has at most nine decimals.
