@@ -2,6 +2,8 @@
 
 Gives each note of a carillon arrangement to a fist or a foot. The carillonneur's old Python module, [legacy/carillon.py](legacy/carillon.py), prices her movements and splits the notes at fixed pitches. This command keeps its prices, and searches each whole phrase for an easier way, with alternating hands and pedal substitutions. It prints the annotated notes, both effort scores and the bars that remain too demanding.
 
+The module's prices, the pitches at which it splits, and the measurements and the effort limit below are estimates, for her to check.
+
 ## Running it
 Building needs Python 3.11 or later and a C compiler. Keep the whole of out/ together, and build again after changing her module.
 
