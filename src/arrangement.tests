@@ -56,3 +56,63 @@ test "damaged text is read, or refused at one of its lines" (at: u8, inserted: T
     return
   }
 }
+
+// At most of these, a beat isn't a whole number of milliseconds, or of any decimal unit.
+table Pace | tempo: Int {
+  largo    | 54
+  adagio   | 63
+  andante  | 72
+  moderato | 90
+  allegro  | 132
+  presto   | 144
+}
+
+type Beats = Int where 1 <= it <= 5
+
+// The settings that start at a bar, if any.
+data Changes { pace: Pace?, beats: Beats? }
+
+// A twelfth of a beat is a whole number of ticks at each of those tempos, and at 60.
+const ticks_per_ms = 54 * 63 * 11
+
+test "a note's time is all that came before it, rounded down once" (bars: List<Changes>) {
+  var text = "", tempo = 60, meter = 4, ticks = 0, times = List<Int>()
+  for bar, changes in bars {
+    if changes.pace is some(pace) {
+      tempo = pace.tempo
+      text.add("tempo {tempo} from {bar}\n")
+    }
+
+    if changes.beats is some(beats) {
+      meter = beats
+      text.add("beats {meter} from {bar}\n")
+    }
+
+    for twelfth in 0..12 * meter {
+      text = "{bar} {twelfth / 12 + 1}+{twelfth % 12}/12 C4\n{text}"
+      times.push(ticks / ticks_per_ms)
+      ticks += 5000 * ticks_per_ms / tempo
+    }
+  }
+
+  expect read(text).notes.map(note => Int(note.ms)) == times
+}
+
+type EarlyBar = Int where 1 <= it <= 8
+
+test "repeating the tempo or the meter moves no note" (
+  tempo: Tempo,
+  meter: Meter,
+  repeats: Map<EarlyBar, Bool>,
+) {
+  var plain = "tempo {tempo}\nbeats {meter}\n", settings = ""
+  for bar in 0..10 {
+    for twelfth in 0..12 { plain.add("{bar} 1+{twelfth}/12 C{twelfth % 9}\n") }
+  }
+
+  for bar, is_tempo in repeats {
+    settings.add(if is_tempo { "tempo {tempo} from {bar}\n" } else { "beats {meter} from {bar}\n" })
+  }
+
+  expect read(plain + settings).notes == read(plain).notes
+}
