@@ -11,6 +11,7 @@ None.
 5. I'm never asked to strike two bells at once with one limb, or to go beyond my reach or my speed.
 6. Both scores are in my old module's prices.
 7. Every bar that's still too demanding is listed, and no other.
+8. A setting that only repeats the tempo or meter in force changes nothing in the answer.
 
 ## Other rules
 - A marking that can't be played, such as a foot on a bell with no pedal or one fist on two bells at once, stays on its note, which is flagged as unplayable.
@@ -21,7 +22,8 @@ None.
 - Each phrase keeps the old split unless the search does strictly better there.
 - A phrase ends at a silence that's long enough for every limb to get anywhere: a second, or the time for a limb to cross its keyboard if that's longer. She has no phrase mark of her own.
 - The old split is unplayable at a note if its limb has no key for it or can't get there. Such a note adds no effort, and doesn't move the limb.
-- The notes of a chord are listed and priced from low to high. Times are rounded down to milliseconds.
+- The notes of a chord are listed and priced from low to high.
+- A note's time is its exact time since the start of bar 0, rounded down to a millisecond, however many changes of tempo and meter come before it.
 - A fist strikes one baton at a time, and a note has no length.
 - One bell written twice at the same time is refused, and so is a setting that's given twice.
 - Tempo and meter change only at bar lines. A pickup goes on the last beats of bar 0.

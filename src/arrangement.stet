@@ -130,10 +130,10 @@ fn change_from<T>(edit changes: Map<Bar, T>, words: [Str], take value: T) {
 
 fn timed_notes(entries: [Entry], timeline: Timeline) -> List<Note> {
   var notes = List<Note>(), struck = Set<(Size, Pitch)>()
-  for entry in entries {
-    Entry { line, note, offset } = entry
-    ms = timeline.ms_at(note.bar, offset)
-      else fail Mistake { line, message: "bar {note.bar} has no beat {note.beat}" }
+  times = timeline.times(entries.map(entry => (entry.note.bar, entry.offset)))
+  for index, entry in entries {
+    Entry { line, note, .. } = entry
+    ms = times[index] else fail Mistake { line, message: "bar {note.bar} has no beat {note.beat}" }
     if struck.has((ms, note.pitch)) {
       fail Mistake { line, message: "{note.name} is already struck at that time" }
     }

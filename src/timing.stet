@@ -1,4 +1,5 @@
 // Turns bars and beats into time, through changes of tempo and meter.
+import big { Integer }
 
 // These ranges are far beyond any music, and keep the arithmetic exact.
 pub type Bar = Int where 0 <= it <= 999_999
@@ -29,25 +30,19 @@ pub fn read_beat(text: Str) -> Offset? {
 pub fn read_whole(text: Str) -> Int? { try Int.of(try text.to_u64()) }
 
 // The bars from `first` until the next section, which share a tempo and a meter.
-type Section { first: Bar, start_micros: Int, tempo: Tempo, meter: Meter }
+type Section { first: Bar, tempo: Tempo, meter: Meter }
 
-fn Section.micros_at(self, bar: Bar, offset: Offset) -> Int {
-  beats = (bar - @first) * @meter + offset.beats
-  @start_micros + (beats * 60_000_000 + Int(offset.parts) * 60_000_000 / offset.whole) / @tempo
-}
-
-const downbeat = Offset { beats: 0, parts: 0, whole: 1 }
+const opening = Section { first: 0, tempo: 60, meter: 4 }
 
 pub type Timeline { sections: List<Section> }
 
 // Each map has the bars at which its value changes. Before those, it's 60 a minute and 4 to a bar.
 pub fn Timeline.new(tempos: Map<Bar, Tempo>, meters: Map<Bar, Meter>) -> Timeline {
-  var sections: List<Section> = [Section { first: 0, start_micros: 0, tempo: 60, meter: 4 }]
+  var sections: List<Section> = [opening]
   for first in (tempos.keys() + meters.keys()).sorted() {
     previous = sections[sections.size - 1]
     sections.push(Section {
       first,
-      start_micros: previous.micros_at(first, downbeat),
       tempo: tempos.get(first) else previous.tempo,
       meter: meters.get(first) else previous.meter,
     })
@@ -63,9 +58,50 @@ fn Timeline.section(self, bar: Bar) -> Section {
 pub fn Timeline.tempo(self, bar: Bar) -> Tempo { @section(bar).tempo }
 pub fn Timeline.meter(self, bar: Bar) -> Meter { @section(bar).meter }
 
-// The time since the start of bar 0, or none if the bar is too short to have that beat.
-pub fn Timeline.ms_at(self, bar: Bar, offset: Offset) -> Size? {
-  section = @section(bar)
-  if offset.beats >= section.meter { return none }
-  Size(section.micros_at(bar, offset) / 1000)
+// For each place, its exact time since the start of bar 0, rounded down to a millisecond, or none
+// if the bar is too short to have that beat. An exact time can take kilobytes, so this goes through
+// the places in order of bar, and keeps just one.
+pub fn Timeline.times(self, places: [(Bar, Offset)]) -> List<Size?> {
+  var times = List.filled<Size?>(places.size, none), at = 0
+  var start = Time { ticks: Integer.from_int(0), ticks_per_minute: Integer.from_int(1) }
+  for index in List.filled_by(places.size, i => i).sorted_by(i => places[i].0) {
+    (bar, offset) = places[index]
+    while @sections.get(at + 1) is some(next) and next.first <= bar {
+      Section { first, tempo, meter } = @sections[at]
+      start = start.after((next.first - first) * meter, tempo)
+      at += 1
+    }
+
+    Section { first, tempo, meter } = @sections[at]
+    if offset.beats >= meter { continue }
+    parts = ((bar - first) * meter + offset.beats) * offset.whole + offset.parts
+    times[index] = start.after(parts, Int(offset.whole) * tempo).ms()
+  }
+
+  times
+}
+
+// An exact time. A beat at each tempo so far is a whole number of ticks, so they outgrow an Int.
+type Time { ticks: Integer, ticks_per_minute: Integer }
+
+// The time after `count` more steps, at `per_minute` steps a minute.
+fn Time.after(self, count: Int, per_minute: Int) -> Time {
+  // Ticks are split no further than it takes for a step to be a whole number of them.
+  rate = Integer.from_int(per_minute)
+  split = per_minute / per_minute.gcd(small(divide(@ticks_per_minute, rate).remainder))
+  ticks_per_minute = @ticks_per_minute.mul_int(split)
+  step = divide(ticks_per_minute, rate).quotient
+  Time { ticks: @ticks.mul_int(split).add(step.mul_int(count)), ticks_per_minute }
+}
+
+fn Time.ms(self) -> Size {
+  Size(small(divide(@ticks.mul_int(60_000), @ticks_per_minute).quotient))
+}
+
+fn divide(number: Integer, by: Integer) -> big.Division {
+  number.div_rem_floor(by) else panic("no rate is zero")
+}
+
+fn small(number: Integer) -> Int {
+  number.to_int() else panic("the ranges keep it within an Int")
 }

@@ -8,7 +8,7 @@ test "other texts aren't beats" {
 }
 
 fn ms(timeline: Timeline, bar: Bar, beat: Str) -> Size? {
-  timeline.ms_at(bar, read_beat(beat) else panic("that's a beat"))
+  timeline.times([(bar, read_beat(beat) else panic("that's a beat"))])[0]
 }
 
 test "time runs on through changes of tempo and meter, given in any order" {
@@ -23,5 +23,10 @@ test "time runs on through changes of tempo and meter, given in any order" {
 test "no tempo, meter or bar overflows" (tempo: Tempo, meter: Meter, bar: Bar, offset: Offset) {
   timeline =
     Timeline(Map.of_pairs<Bar, Tempo>([(0, tempo)]), Map.of_pairs<Bar, Meter>([(0, meter)]))
-  expect (timeline.ms_at(bar, offset) is none) == (offset.beats >= meter)
+  expect (timeline.times([(bar, offset)])[0] is none) == (offset.beats >= meter)
+}
+
+test "the latest and finest beat has its exact time" {
+  timeline = Timeline(Map.of_pairs<Bar, Tempo>([(0, 1)]), Map.of_pairs<Bar, Meter>([(0, 999)]))
+  expect ms(timeline, 999_999, "999+4294967294/4294967295") == 999_000_000 * 60_000 - 1
 }
