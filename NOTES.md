@@ -25,6 +25,6 @@ None.
 - The notes of a chord are listed and priced from low to high.
 - A note's time is its exact time since the start of bar 0, rounded down to a millisecond, however many changes of tempo and meter come before it.
 - A fist strikes one baton at a time, and a note has no length.
-- One bell written twice at the same time is refused, and so is a setting that's given twice.
+- One bell written twice at the same time is refused, and so is a setting that's given twice, unless it's the same tempo or meter from the same bar.
 - Tempo and meter change only at bar lines. A pickup goes on the last beats of bar 0.
 - Pitches run from C0 to G9, tempos to 9,999, beats in a bar to 999, and bars and measurements to 999,999. A beat has at most nine decimals.

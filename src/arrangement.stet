@@ -117,14 +117,17 @@ fn set_once<T>(edit setting: T?, take value: T) {
 }
 
 // `words` are "from BAR", or nothing for the start of the piece.
-fn change_from<T>(edit changes: Map<Bar, T>, words: [Str], take value: T) {
+fn change_from<T: Equal>(edit changes: Map<Bar, T>, words: [Str], take value: T) {
   bar: Bar = match words {
     [] => 0
     ["from", number] => read_bar(number)
     else => fail expected("'from' and a bar", words.join(" "))
   }
 
-  if changes.has(bar) { fail Problem { message: "that's already been set" } }
+  if changes.get(bar) is some(given) and given != value {
+    fail Problem { message: "that's already been set" }
+  }
+
   changes[bar] = value
 }
 

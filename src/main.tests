@@ -79,3 +79,13 @@ test "a change of meter or tempo doesn't shift the notes" with scenarios {
       == ["3 1 C3 LF 22 LF", "3 1 C5 RH 10 RH marked RH", "3 1.25 B5 RH 123 RH marked RH"]
   })
 }
+
+test "a setting that repeats the tempo or meter in force changes nothing" with scenarios {
+  with_tool(() => {
+    prelude = "tempo 72\nbeats 3 from 2\n1 3 E5:RH\n1 3.25 A5:RH\n2 2.75 E5\n2 3 C3 A5\n"
+    answer = run_command("", input: prelude)
+    for repeat in ["tempo 72 from 1", "beats 4 from 1", "tempo 72", "beats 3 from 2"] {
+      expect run_command("", input: prelude + repeat) == answer
+    }
+  })
+}
