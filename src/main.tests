@@ -89,3 +89,27 @@ test "a setting that repeats the tempo or meter in force changes nothing" with s
     }
   })
 }
+
+test "unmarked notes in a thick, fast passage don't cost a marked one" with scenarios {
+  passage = """
+    tempo 144
+    pedals C3-C5
+    1 1.25 E4 D6
+    1 1.375 A#3
+    1 1.5 E6
+    1 1.625 A#3 G#6 G5
+    1 1.75 G#3:LH F6 A#4
+    1 1.875 D3
+    1 2 E6
+    1 2.125 G4 A6
+    1 2.25 G#6
+    1 2.5 F#6:LH
+    1 3.375 A3:LH
+    """
+  with_tool(() => {
+    clash = "1 2.5 F#6 - - LH! marked LH, UNPLAYABLE: clashes with another marking"
+    expect rows("tempo 144\npedals C3-C5\n1 1.75 G#3:LH\n1 2.5 F#6:LH\n1 3.375 A3:LH")
+      == ["1 1.75 G#3 LH 26 LH marked LH", clash, "1 3.375 A3 LH 31 LH marked LH"]
+    expect rows(passage).filter(row => row.contains("marked LH, UNPLAYABLE")) == [clash]
+  })
+}
