@@ -56,3 +56,42 @@ test "no limb is in two places at once, or moves faster than she can" (drawn: Li
 fn key_number(name: Str) -> Int {
   7 * (name[1] - '0') + ("CDEFGAB".find(name[0]) else panic("that's a letter"))
 }
+
+// At these widths, a short phrase overflows the search as a thick, fast one does at the usual
+// width.
+type Narrow = Int where 1 <= it <= 8
+
+fn marked_flagged(plan: Plan) -> List<Int> {
+  List
+    .filled_by(plan.notes.size, i => i)
+    .filter(i => plan.notes[i].marking is not none and plan.chosen[i] is none)
+}
+
+test "no more marked notes are flagged than with the unmarked ones taken out" (
+  seed: u64,
+  width: Narrow,
+) {
+  piece = samples.crowded_piece(seed)
+  alone = Arrangement { ..piece, notes: piece.notes.filter(note => note.marking is not none) }
+  expect marked_flagged(make(piece, width)).size <= marked_flagged(make(alone, width)).size
+}
+
+test "leaving out the unmarked notes wouldn't make room for a marked one that's flagged" (
+  seed: u64,
+  width: Narrow,
+) {
+  piece = samples.crowded_piece(seed)
+  plan = make(piece, width)
+  prices = old_module.prices_for(piece)
+  flagged = marked_flagged(plan)
+  for wanted in flagged {
+    limbs = List.filled_by(piece.notes.size, i => if i != wanted and flagged.has(i) {
+      none
+    } else {
+      piece.notes[i].marking
+    })
+
+    strokes = priced(prices, piece.tower, piece.notes, limbs)
+    expect unplayable(strokes) > limbs.count(limb => limb is none)
+  }
+}

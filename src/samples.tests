@@ -1,4 +1,5 @@
 // Generated arrangements, with few enough pitches and gaps that the notes get in each other's way.
+import random
 import ./arrangement { Arrangement }
 import ./music { Limb }
 
@@ -40,3 +41,15 @@ pub fn text_of(samples: [Sample]) -> Text {
 }
 
 pub fn piece_of(samples: [Sample]) -> Arrangement { arrangement.read(text_of(samples)) }
+
+// A thick, fast passage, in which half of the notes are marked.
+pub fn crowded_piece(seed: u64) -> Arrangement {
+  var rng = random.new(seed)
+  gaps = [Gap.together, Gap.flam, Gap.flam, Gap.quick, Gap.quick, Gap.brisk]
+  piece_of(List.filled_by(60, _ => Sample {
+    gap: gaps[rng.below(gaps.size)],
+    bell: Bell.all[rng.below(Bell.all.size)],
+    marking: Limb.all[rng.below(Limb.all.size)],
+    is_plain: rng.below(2) == 0,
+  }))
+}

@@ -35,14 +35,25 @@ def compose(count, tempo, step, pitches_at, marked_share):
     return notes
 
 
-def check(notes, tempo, hand_speed=carillon.HER_HANDS.speed):
-    """Returns the (effort, unplayable) of the old split and of the new assignment."""
+def run(notes, tempo, hand_speed):
+    """Returns the rows of the note list, the scores and the demanding bars."""
     lines = [" ".join(note.written) + (f":{note.marking}" if note.marking else "") for note in notes]
     random.shuffle(lines)
     text = "\n".join([f"tempo {tempo}", f"limit {LIMIT}", f"hands speed {hand_speed}", *lines])
-    run = subprocess.run([os.environ["PROGRAM"]], input=text, text=True, capture_output=True, check=True)
-    listing, scores, demanding = run.stdout.split("\n\n")
-    rows = [line.split() for line in listing.splitlines()[1:]]
+    done = subprocess.run([os.environ["PROGRAM"]], input=text, text=True, capture_output=True, check=True)
+    listing, scores, demanding = done.stdout.split("\n\n")
+    return [line.split() for line in listing.splitlines()[1:]], scores, demanding
+
+
+def marked_flagged(rows):
+    return sum(row[3] == "-" and "marked" in row for row in rows)
+
+
+def check(notes, tempo, hand_speed=carillon.HER_HANDS.speed):
+    """Returns the (effort, unplayable) of the old split and of the new assignment."""
+    rows, scores, demanding = run(notes, tempo, hand_speed)
+    alone, _, _ = run([note for note in notes if note.marking], tempo, hand_speed)
+    assert marked_flagged(rows) <= marked_flagged(alone), (marked_flagged(rows), marked_flagged(alone))
 
     assert [row[:3] for row in rows] == [note.written for note in notes]
     for note, row in zip(notes, rows):
