@@ -6,7 +6,7 @@ None.
 ## Rules that must always hold
 1. Every note of mine comes back once, with its pitch and its time, and has exactly one limb or is flagged as unplayable.
 2. My feet are only given bells that have pedals, and nothing is given a bell that the tower lacks.
-3. A note that I marked is never given to another limb, and never gives way to a note that I didn't mark.
+3. A note that I marked is never given to another limb, and never gives way to notes that I didn't mark. However thick or fast the passage, no more of my marked notes are flagged than when the unmarked notes are taken out of the piece.
 4. If I could play the old assignment, I can play the new one, and it takes no more effort.
 5. I'm never asked to strike two bells at once with one limb, or to go beyond my reach or my speed.
 6. Both scores are in my old module's prices.
@@ -18,6 +18,7 @@ None.
 - The old split follows her markings.
 - A bar is too demanding if it has an unplayable note, or more effort per second than her limit.
 - The best assignment leaves out the fewest marked notes, then the fewest notes, and then takes the least effort. So where the old split is unplayable, the new one may score higher, or flag several unmarked notes to save a marked one.
+- Where marked notes clash and either could go, the rest of that order decides, so it needn't be the one that goes when the unmarked notes are taken out.
 - The search doesn't know the tune from the accompaniment. To keep a note from being the one that's left out, she marks it.
 - Each phrase keeps the old split unless the search does strictly better there.
 - A phrase ends at a silence that's long enough for every limb to get anywhere: a second, or the time for a limb to cross its keyboard if that's longer. She has no phrase mark of her own.

@@ -54,8 +54,9 @@ These hold of the assignment that's made from the notes as they were read, whate
 
 ## What's only tested
 - Reading the arrangement, and printing the notes, the scores and the demanding bars.
+- That a note's time is exact until it's rounded down to a millisecond, through any changes of tempo and meter, so that repeating a setting changes nothing.
 - Her module, and that its split and prices are the ones used. So it's only tested that no limb has two bells at once, or goes beyond her reach or speed.
-- That a marked note is flagged only if the tower or another marking rules it out.
+- That a marked note never gives way to unmarked ones: no more marked notes are flagged than with the unmarked notes taken out, and leaving those out wouldn't make room for one that's flagged. Where a phrase flags a marked note, the command assigns its marked notes alone, and searches again if that saves any. That last step is proved to flag no more than the assignment that it's given, but the rule as a whole is only tested.
 - That the search finds a good answer. On generated phrases of up to five notes, it matches the best of all assignments. It follows the best 1,000 positions from note to note, so in a thick, fast passage it can miss the very best, or flag a note that could have been saved.
 
-Each time her module splits or prices a list of notes, the number of answers is checked. A piece of 3,000 notes takes 2 or 3 seconds, and one of 50,000 about 20 seconds and 170 MB.
+Each time her module splits or prices a list of notes, the number of answers is checked. A piece of 3,000 notes takes 2 or 3 seconds, and one of 50,000 about 20 seconds and 170 MB. If it's far too thick and fast to play, and has to be searched again, 50,000 notes can take a minute and 270 MB.

@@ -111,5 +111,8 @@ test "unmarked notes in a thick, fast passage don't cost a marked one" with scen
     expect rows("tempo 144\npedals C3-C5\n1 1.75 G#3:LH\n1 2.5 F#6:LH\n1 3.375 A3:LH")
       == ["1 1.75 G#3 LH 26 LH marked LH", clash, "1 3.375 A3 LH 31 LH marked LH"]
     expect rows(passage).filter(row => row.contains("marked LH, UNPLAYABLE")) == [clash]
+
+    // The best answers tie at this score, which a search of 65,000 positions doesn't improve on.
+    expect run_command("", input: passage).stdout.contains("new assignment     282          10")
   })
 }

@@ -2,8 +2,8 @@
 // better than the old split, so the promises here don't depend on how well the search does.
 import ./arrangement { Arrangement }
 import ./assignment { Stroke, effort, keeps_rules, priced, unplayable }
-import ./music { Limb, Note }
-import ./old_module { OldModule }
+import ./music { Limb, Note, Tower }
+import ./old_module { OldModule, Prices }
 import ./search { Cost, Searcher, Width }
 
 // Each list has one item for each note.
@@ -28,6 +28,11 @@ spec fn is_no_harder(chosen: [Stroke?], split: [Stroke?]) -> Bool {
   }
 }
 
+spec fn all_keep_rules(tower: Tower, notes: [Note], strokes: [Stroke?]) -> Bool {
+  strokes.size == notes.size
+    and every i in 0..notes.size { keeps_rules(tower, notes[i], strokes[i]) }
+}
+
 pub fn make(piece: Arrangement, width: Width = search.usual_width) -> Plan {
   // Every note comes back as it was, with one stroke or none.
   claim if succeeds {
@@ -42,26 +47,114 @@ pub fn make(piece: Arrangement, width: Width = search.usual_width) -> Plan {
 
   prices = old_module.prices_for(piece)
   var searcher = Searcher(prices, piece.tower, width)
-  split_limbs = OldModule.split(piece.notes.map(note => (note.pitch, note.marking)))
+  assign(edit searcher, prices, piece.tower, piece.notes)
+}
+
+fn assign(edit searcher: Searcher, prices: Prices, tower: Tower, notes: [Note]) -> Plan {
+  claim if succeeds {
+    result.notes == notes
+      and all_keep_rules(tower, notes, result.chosen)
+      and is_no_harder(result.chosen, result.split)
+  }
+
+  split_limbs = OldModule.split(notes.map(note => (note.pitch, note.marking)))
   rest_ms = prices.rest_ms()
   var split = List<Stroke?>(), chosen = List<Stroke?>(), start = 0
-  while start < piece.notes.size {
+  while start < notes.size {
     // The claims hold of the phrases that are done.
-    invariant chosen.size == start and start <= piece.notes.size and is_no_harder(chosen, split)
+    invariant chosen.size == start and start <= notes.size and is_no_harder(chosen, split)
 
     // Whichever assignment wins a phrase, it came from `priced`.
-    invariant every i in 0..start { keeps_rules(piece.tower, piece.notes[i], chosen[i]) }
+    invariant every i in 0..start { keeps_rules(tower, notes[i], chosen[i]) }
 
-    end = phrase_end(piece.notes, start, rest_ms)
-    phrase = piece.notes[start..end]
-    by_pitch = priced(prices, piece.tower, phrase, split_limbs[start..end].map(limb => some(limb)))
-    searched = priced(prices, piece.tower, phrase, searcher.limbs_for(phrase))
-    chosen.extend(if is_better(phrase, searched, by_pitch) { searched } else { by_pitch })
+    end = phrase_end(notes, start, rest_ms)
+    phrase = notes[start..end]
+    by_pitch = priced(prices, tower, phrase, split_limbs[start..end].map(limb => some(limb)))
+    chosen.extend(assign_phrase(edit searcher, prices, tower, phrase, by_pitch))
     split.extend(by_pitch)
     start = end
   }
 
-  Plan { notes: piece.notes, split_limbs, split, chosen }
+  Plan { notes, split_limbs, split, chosen }
+}
+
+fn assign_phrase(
+  edit searcher: Searcher,
+  prices: Prices,
+  tower: Tower,
+  notes: [Note],
+  split: [Stroke?],
+) -> List<Stroke?> {
+  proved require all_keep_rules(tower, notes, split)
+  claim if succeeds {
+    all_keep_rules(tower, notes, result) and is_no_harder(result, split)
+  }
+
+  searched = priced(prices, tower, notes, searcher.limbs_for(notes))
+  best = if is_better(notes, searched, split) { searched } else { split }
+
+  // An unmarked note can only be to blame if there is one, and a marked note is flagged.
+  if marked_left_out(notes, best) == 0 or notes.all(note => note.marking is not none) {
+    return best
+  }
+
+  alone = marked_alone(edit searcher, prices, tower, notes)
+  with_marked_saved(edit searcher, prices, tower, notes, best, alone)
+}
+
+// Leaves out the unmarked notes, and assigns the rest as if they were the whole piece.
+fn marked_alone(
+  edit searcher: Searcher,
+  prices: Prices,
+  tower: Tower,
+  notes: [Note],
+) -> List<Stroke?> {
+  claim if succeeds { all_keep_rules(tower, notes, result) }
+
+  marked = List.filled_by(notes.size, i => i).filter(i => notes[i].marking is not none)
+  alone = assign(edit searcher, prices, tower, marked.map(i => notes[i]))
+  var limbs = List.filled<Limb?>(notes.size, none)
+  for at, stroke in alone.chosen { limbs[marked[at]] = stroke?.limb }
+  priced(prices, tower, notes, limbs)
+}
+
+// A thick phrase can crowd the ways that save a marked note out of the search. So for as long as
+// leaving out the unmarked notes would save one, this searches again and holds on to it.
+fn with_marked_saved(
+  edit searcher: Searcher,
+  prices: Prices,
+  tower: Tower,
+  notes: [Note],
+  found: [Stroke?],
+  alone: [Stroke?],
+) -> List<Stroke?> {
+  proved require all_keep_rules(tower, notes, found) and all_keep_rules(tower, notes, alone)
+  claim if succeeds { all_keep_rules(tower, notes, result) }
+  claim if succeeds {
+    marked_left_out(notes, result) <= marked_left_out(notes, alone)
+  }
+
+  // `bare` leaves out every unmarked note.
+  var best = copy found, bare = copy alone
+  loop {
+    if marked_left_out(notes, bare) < marked_left_out(notes, best) {
+      searched = priced(prices, tower, notes, searcher.limbs_for(notes, marked_played(notes, bare)))
+      best = if is_better(notes, searched, bare) { searched } else { bare }
+    }
+
+    // The marked notes that are played, and any others that fit in among them.
+    bare = priced(prices, tower, notes, searcher.safe_markings(notes, marked_played(notes, best)))
+    if marked_left_out(notes, bare) >= marked_left_out(notes, best) { return best }
+  }
+}
+
+fn marked_played(notes: [Note], strokes: [Stroke?]) -> Set<Size> {
+  var played = Set<Size>()
+  for index, stroke in strokes {
+    if stroke is not none and notes[index].marking is not none { played.add(index) }
+  }
+
+  played
 }
 
 // A phrase ends at a silence that frees every limb, so phrases can be assigned separately.
@@ -77,17 +170,27 @@ fn phrase_end(notes: [Note], start: Size, rest_ms: Int) -> Size {
 }
 
 // A tie isn't better, so she doesn't relearn a phrase for nothing.
-fn is_better(notes: [Note], searched: [Stroke?], split: [Stroke?]) -> Bool {
-  claim if result { is_no_harder(searched, split) }
+fn is_better(notes: [Note], searched: [Stroke?], rival: [Stroke?]) -> Bool {
+  claim if result { is_no_harder(searched, rival) }
 
-  cost(notes, searched) < cost(notes, split)
+  cost(notes, searched) < cost(notes, rival)
 }
 
 fn cost(notes: [Note], strokes: [Stroke?]) -> Cost {
-  var marked_left_out = 0
+  Cost {
+    marked_left_out: marked_left_out(notes, strokes),
+    left_out: unplayable(strokes),
+    effort: effort(strokes),
+  }
+}
+
+fn marked_left_out(notes: [Note], strokes: [Stroke?]) -> Int {
+  claim if is_playable(strokes) { result == 0 }
+
+  var count = 0
   for index, stroke in strokes {
-    if stroke is none and notes[index].marking is not none { marked_left_out += 1 }
+    if stroke is none and notes[index].marking is not none { count += 1 }
   }
 
-  Cost { marked_left_out, left_out: unplayable(strokes), effort: effort(strokes) }
+  count
 }

@@ -28,11 +28,13 @@ type Position = [u32?; 4]
 // What a way did with one note, and which of the ways before that note it continues.
 data Step { previous: u16, limb: Limb? }
 
-// `spoiled` is the index of a marked note ahead that this way can no longer get to.
-data Way { position: Position, cost: Cost, step: Step, spoiled: Size? = none }
+// `spoiled` is the index of a marked note ahead that this way can no longer get to. A safe way
+// can get to all the kept notes ahead, and has played as many marked notes as were kept so far.
+data Way { position: Position, cost: Cost, step: Step, spoiled: Size? = none, is_safe: Bool = true }
 
 // A limb that may have a note, the price of the stroke itself, and a marked note that it spoils.
-data Option { limb: Limb, strike: Effort, spoils: Size? }
+// It's safe if it spoils no kept note.
+data Option { limb: Limb, strike: Effort, spoils: Size?, is_safe: Bool }
 
 pub type Searcher {
   prices: read Prices,
@@ -48,11 +50,14 @@ pub fn Searcher.new(prices: Prices, tower: Tower, width: Width = usual_width) ->
 }
 
 // Returns a limb for each note, or none to leave it out. The notes are in order of time.
-pub fn Searcher.limbs_for(edit self, notes: [Note]) -> List<Limb?> {
+//
+// `kept` has the indexes of marked notes that can all be played together. However narrow the search
+// is, it plays at least as many marked notes as that, though they may be other ones.
+pub fn Searcher.limbs_for(edit self, notes: [Note], kept: Set<Size> = Set()) -> List<Limb?> {
   start = Way { position: [none; 4], cost: Cost {}, step: Step { previous: 0, limb: none } }
   var ways: List<Way> = [start], steps = List<List<Step>>()
-  for index, options in @options(notes) {
-    ways = @extended(ways, notes, index, options)
+  for index, options in @options(notes, kept) {
+    ways = @extended(ways, notes, index, options, is_kept: kept.has(index))
     steps.push(ways.map(way => way.step))
   }
 
@@ -65,6 +70,16 @@ pub fn Searcher.limbs_for(edit self, notes: [Note]) -> List<Limb?> {
   limbs
 }
 
+// Returns the marking of each note that wouldn't spoil a kept note after it, and none for the rest.
+pub fn Searcher.safe_markings(edit self, notes: [Note], kept: Set<Size>) -> List<Limb?> {
+  options = @options(notes, kept)
+  List.filled_by(notes.size, i => if options[i].any(it => it.is_safe) {
+    notes[i].marking
+  } else {
+    none
+  })
+}
+
 // The best ways through the notes up to and including `index`, easiest first.
 fn Searcher.extended(
   edit self,
@@ -72,6 +87,7 @@ fn Searcher.extended(
   notes: [Note],
   index: Size,
   options: [Option],
+  is_kept: Bool,
 ) -> List<Way> {
   note = notes[index]
   next_ms = notes.get(index + 1)?.ms else note.ms
@@ -90,9 +106,10 @@ fn Searcher.extended(
       cost: way.cost.with_note(note, none),
       step: Step { previous: u16(previous), limb: none },
       spoiled,
+      is_safe: way.is_safe and not is_kept,
     }
 
-    for Option { limb, strike, spoils } in options {
+    for Option { limb, strike, spoils, is_safe } in options {
       move = links[Int(limb)].move else continue
       stance = links[Int(limb.partner)].stance else continue
       var played = copy left_out
@@ -100,6 +117,7 @@ fn Searcher.extended(
       played.cost = way.cost.with_note(note, Int(strike) + move + stance)
       played.step.limb = limb
       played.spoiled = spoiled else spoils
+      played.is_safe = way.is_safe and is_safe
       keep_if_best(edit best, played)
     }
 
@@ -108,6 +126,14 @@ fn Searcher.extended(
 
   var extended = best.values()
   extended.sort_by(way => way.outlook(notes))
+
+  // A safe way always leads on to another, so it's enough to save half the room for them.
+  var risky = 0
+  extended.retain(way => {
+    if not way.is_safe { risky += 1 }
+    way.is_safe or risky <= @width / 2
+  })
+
   extended.truncate(@width)
   extended
 }
@@ -120,25 +146,41 @@ fn Way.outlook(self, notes: [Note]) -> Cost {
 
 fn keep_if_best(edit best: Map<Position, Way>, way: Way) {
   edit rival = best.get_or_insert(way.position, way)
+
+  // The cheaper way has the same future and no fewer marked notes, so it's safe if either is.
+  is_safe = way.is_safe or rival.is_safe
   if way.cost < rival.cost { rival = way }
+  rival.is_safe = is_safe
 }
 
 // The limbs that may have each note.
-fn Searcher.options(edit self, notes: [Note]) -> List<List<Option>> {
-  var options = List.filled(notes.size, List<Option>()), next_marked: [Size?; 4] = [none; 4]
+fn Searcher.options(edit self, notes: [Note], kept: Set<Size>) -> List<List<Option>> {
+  var options = List.filled(notes.size, List<Option>())
+  var next_marked: [Size?; 4] = [none; 4], next_kept: [Size?; 4] = [none; 4]
   for index, note in reverse notes {
     for limb in Limb.all {
       if not @tower.allows(limb, note) { continue }
-      (own, partners) = (next_marked[Int(limb)], next_marked[Int(limb.partner)])
-      var spoils: Size? = none
-      if own is some(at) and @link(limb, note, notes[at]).move is none { spoils = at }
-      if partners is some(at) and @link(limb, note, notes[at]).stance is none { spoils = at }
-      options[index].push(Option { limb, strike: @prices.strike(limb, note.pitch), spoils })
+      options[index].push(Option {
+        limb,
+        strike: @prices.strike(limb, note.pitch),
+        spoils: @spoiled(limb, note, notes, next_marked),
+        is_safe: @spoiled(limb, note, notes, next_kept) is none,
+      })
+
       if note.marking is not none { next_marked[Int(limb)] = index }
+      if kept.has(index) { next_kept[Int(limb)] = index }
     }
   }
 
   options
+}
+
+// `next` has the index of a later note for each limb. Returns one that can't be played after this.
+fn Searcher.spoiled(edit self, limb: Limb, note: Note, notes: [Note], next: [Size?; 4]) -> Size? {
+  (own, partners) = (next[Int(limb)], next[Int(limb.partner)])
+  if partners is some(at) and @link(limb, note, notes[at]).stance is none { return at }
+  if own is some(at) and @link(limb, note, notes[at]).move is none { return at }
+  none
 }
 
 const free = Link { move: 0, stance: 0 }

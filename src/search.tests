@@ -80,3 +80,26 @@ test "unmarked notes never cost a marked one its place" (drawn: List<Sample>) {
   alone = Arrangement { ..piece, notes: piece.notes.filter(note => note.marking is not none) }
   expect score(piece, prices, searched(piece)).0 == score(alone, prices, searched(alone)).0
 }
+
+test "even the narrowest search plays as many marked notes as are kept" (seed: u64) {
+  piece = samples.crowded_piece(seed)
+  prices = old_module.prices_for(piece)
+  markings = piece.notes.map(note => note.marking)
+  var kept = Set<Size>()
+  for index, stroke in assignment.priced(prices, piece.tower, piece.notes, markings) {
+    if stroke is not none { kept.add(index) }
+  }
+
+  for width in 1..=3 {
+    var searcher = Searcher(prices, piece.tower, width)
+    expect score(piece, prices, searcher.limbs_for(piece.notes, kept)).0
+      <= score(piece, prices, markings).0
+  }
+}
+
+test "a kept note may give way to a marked one that clashes with it, if that saves other notes" {
+  piece = arrangement.read("1 1 E6 C7\n1 1.2 A4:LH E6:LH")
+  prices = old_module.prices_for(piece)
+  var searcher = Searcher(prices, piece.tower)
+  expect searcher.limbs_for(piece.notes, kept: Set.of<Size>([2])) == searched(piece)
+}
