@@ -1,3 +1,5 @@
+import ./varied
+
 test "notes come back in order, with their spelling, time and marking" {
   text =
     "\u{feff}2 1 Db4  # the end\r\n\n1 2.5 G5:RH C#3\ntempo 120\nbeats 3\ntempo 60 from 2\n2 2 C4"
@@ -115,4 +117,17 @@ test "repeating the tempo or the meter moves no note" (
   }
 
   expect read(plain + settings).notes == read(plain).notes
+}
+
+test "every note and setting is read as it was written, in whatever order" (seed: u64) {
+  drawn = varied.draw(seed)
+  piece = read(drawn.text)
+  expect piece.notes.map(it => (Int(it.bar), it.beat, it.name, Int(it.pitch), it.marking))
+    == drawn.notes.map(it => (it.bar, it.beat, it.name, it.pitch, it.marking))
+  expect Set.of(piece.tower.bells.map(pitch => Int(pitch))) == drawn.bells
+  expect Set.of(piece.tower.pedals.map(pitch => Int(pitch))) == drawn.pedals
+  expect piece.limit == drawn.limit
+  for bar, pace in drawn.paces {
+    expect piece.timeline.tempo(bar) == pace.tempo and piece.timeline.meter(bar) == pace.meter
+  }
 }

@@ -1,4 +1,5 @@
 import ./samples { Sample }
+import ./varied { Measures }
 
 fn labels(strokes: [Stroke?]) -> Text { strokes.map(each => each?.limb.label else "-").join(" ") }
 
@@ -22,9 +23,12 @@ test "a phrase ends only at a full rest" {
   expect phrase_end(notes, 0, 1000) == 2 and phrase_end(notes, 2, 1000) == 4
 }
 
-test "both scores are what her module gives for the piece as a whole" (drawn: List<Sample>) {
-  piece = samples.piece_of(drawn)
-  plan = make(piece, width: 2)
+// At these widths, a short phrase overflows the search as a thick, fast one does at the usual
+// width.
+type Narrow = Int where 1 <= it <= 8
+
+fn expect_whole_piece_prices(piece: Arrangement, width: Width) {
+  plan = make(piece, width)
   prices = old_module.prices_for(piece)
   chosen_limbs = plan.chosen.map(stroke => stroke?.limb)
   expect priced(prices, piece.tower, piece.notes, chosen_limbs) == plan.chosen
@@ -32,34 +36,56 @@ test "both scores are what her module gives for the piece as a whole" (drawn: Li
     == plan.split
 }
 
+test "both scores are what her module gives for the piece as a whole" (drawn: List<Sample>) {
+  expect_whole_piece_prices(samples.piece_of(drawn), width: 2)
+}
+
+test "both scores are her module's in a varied piece" (seed: u64, width: Narrow) {
+  expect_whole_piece_prices(varied.piece(seed), width)
+}
+
 // This goes by her body and the keyboard, and asks her module nothing.
-test "no limb is in two places at once, or moves faster than she can" (drawn: List<Sample>) {
-  plan = make(samples.piece_of(drawn))
+fn expect_possible(plan: Plan, hands: Measures, feet: Measures) {
   for j, later in plan.notes {
     limb = plan.chosen[j]?.limb else continue
-    (key_mm, reach_mm, speed, stroke_ms) = if limb.is_foot {
-      (86, 800, 1200, 250)
-    } else {
-      (46, 1150, 2000, 140)
-    }
+    Measures { reach, speed, stroke } = if limb.is_foot { feet } else { hands }
 
+    // Her arms can cross by a quarter of her reach, and her legs not at all.
+    (half_key_mm, crossing_mm) = if limb.is_foot { (43, 0) } else { (23, reach / 4) }
     for i, earlier in plan.notes[..j] {
-      mm = (key_number(later.name) - key_number(earlier.name)).abs() * key_mm
+      rightward_mm = (half_keys(later.name) - half_keys(earlier.name)) * half_key_mm
       gap_ms = later.ms - earlier.ms
-      if plan.chosen[i]?.limb == limb { expect (gap_ms - stroke_ms) * speed >= mm * 1000 }
-      if plan.chosen[i]?.limb == limb.partner and gap_ms == 0 { expect mm <= reach_mm }
+      if plan.chosen[i]?.limb == limb {
+        expect gap_ms > 0 and (gap_ms - stroke) * speed >= rightward_mm.abs() * 1000
+      }
+
+      if plan.chosen[i]?.limb == limb.partner {
+        apart_mm = if limb is :right_hand | :right_foot { rightward_mm } else { -rightward_mm }
+        moved_mm = gap_ms * speed / 1000
+        expect apart_mm <= reach + moved_mm
+        expect -apart_mm <= crossing_mm + moved_mm
+      }
     }
   }
 }
 
-// The samples' only sharp has no bell.
-fn key_number(name: Str) -> Int {
-  7 * (name[1] - '0') + ("CDEFGAB".find(name[0]) else panic("that's a letter"))
+// A sharp or a flat lies halfway between two naturals.
+fn half_keys(name: Str) -> Int {
+  letter = "CDEFGAB".find(name[0]) else panic("that's a letter")
+  2 * (7 * (name[name.size - 1] - '0') + letter) + name.count("#") - name.count("b")
 }
 
-// At these widths, a short phrase overflows the search as a thick, fast one does at the usual
-// width.
-type Narrow = Int where 1 <= it <= 8
+test "no limb is in two places at once, or moves faster than she can" (drawn: List<Sample>) {
+  expect_possible(make(samples.piece_of(drawn)), varied.her_hands, varied.her_feet)
+}
+
+test "whatever her measurements, no limb goes too far, too fast or too far across" (
+  seed: u64,
+  width: Narrow,
+) {
+  drawn = varied.draw(seed)
+  expect_possible(make(arrangement.read(drawn.text), width), drawn.hands, drawn.feet)
+}
 
 fn marked_flagged(plan: Plan) -> List<Int> {
   List
@@ -71,27 +97,29 @@ test "no more marked notes are flagged than with the unmarked ones taken out" (
   seed: u64,
   width: Narrow,
 ) {
-  piece = samples.crowded_piece(seed)
-  alone = Arrangement { ..piece, notes: piece.notes.filter(note => note.marking is not none) }
-  expect marked_flagged(make(piece, width)).size <= marked_flagged(make(alone, width)).size
+  for piece in [samples.crowded_piece(seed), varied.piece(seed)] {
+    alone = Arrangement { ..piece, notes: piece.notes.filter(note => note.marking is not none) }
+    expect marked_flagged(make(piece, width)).size <= marked_flagged(make(alone, width)).size
+  }
 }
 
 test "leaving out the unmarked notes wouldn't make room for a marked one that's flagged" (
   seed: u64,
   width: Narrow,
 ) {
-  piece = samples.crowded_piece(seed)
-  plan = make(piece, width)
-  prices = old_module.prices_for(piece)
-  flagged = marked_flagged(plan)
-  for wanted in flagged {
-    limbs = List.filled_by(piece.notes.size, i => if i != wanted and flagged.has(i) {
-      none
-    } else {
-      piece.notes[i].marking
-    })
+  for piece in [samples.crowded_piece(seed), varied.piece(seed)] {
+    plan = make(piece, width)
+    prices = old_module.prices_for(piece)
+    flagged = marked_flagged(plan)
+    for wanted in flagged {
+      limbs = List.filled_by(piece.notes.size, i => if i != wanted and flagged.has(i) {
+        none
+      } else {
+        piece.notes[i].marking
+      })
 
-    strokes = priced(prices, piece.tower, piece.notes, limbs)
-    expect unplayable(strokes) > limbs.count(limb => limb is none)
+      strokes = priced(prices, piece.tower, piece.notes, limbs)
+      expect unplayable(strokes) > limbs.count(limb => limb is none)
+    }
   }
 }

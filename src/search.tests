@@ -2,6 +2,7 @@ import ./arrangement { Arrangement }
 import ./assignment
 import ./old_module
 import ./samples { Sample }
+import ./varied
 
 fn searched(piece: Arrangement, width: Width = usual_width) -> List<Limb?> {
   prices = old_module.prices_for(piece)
@@ -53,9 +54,7 @@ fn score(piece: Arrangement, prices: Prices, limbs: [Limb?]) -> (Int, Int, Int) 
   (marked, assignment.unplayable(strokes), assignment.effort(strokes))
 }
 
-test "no assignment of a short phrase is better than the search's" (drawn: [Sample; 5]) {
-  set_time_limit(300s)
-  piece = samples.piece_of(drawn)
+fn expect_best_of_all(piece: Arrangement) {
   prices = old_module.prices_for(piece)
   found = score(piece, prices, searched(piece))
   var best = found
@@ -67,11 +66,28 @@ test "no assignment of a short phrase is better than the search's" (drawn: [Samp
   expect found == best
 }
 
-test "her module can play every limb that the search gives" (drawn: List<Sample>) {
-  piece = samples.piece_of(drawn)
+test "no assignment of a short phrase is better than the search's" (drawn: [Sample; 5]) {
+  set_time_limit(300s)
+  expect_best_of_all(samples.piece_of(drawn))
+}
+
+test "no assignment of a short, varied piece is better than the search's" (seed: u64) {
+  set_time_limit(300s)
+  expect_best_of_all(varied.piece(seed, most_notes: 4))
+}
+
+fn expect_all_playable(piece: Arrangement) {
   limbs = searched(piece, width: 20)
   strokes = assignment.priced(old_module.prices_for(piece), piece.tower, piece.notes, limbs)
   expect strokes.map(stroke => stroke?.limb) == limbs
+}
+
+test "her module can play every limb that the search gives" (drawn: List<Sample>) {
+  expect_all_playable(samples.piece_of(drawn))
+}
+
+test "her module can play every limb that the search gives in a varied piece" (seed: u64) {
+  expect_all_playable(varied.piece(seed))
 }
 
 test "unmarked notes never cost a marked one its place" (drawn: List<Sample>) {
@@ -82,7 +98,11 @@ test "unmarked notes never cost a marked one its place" (drawn: List<Sample>) {
 }
 
 test "even the narrowest search plays as many marked notes as are kept" (seed: u64) {
-  piece = samples.crowded_piece(seed)
+  expect_kept_played(samples.crowded_piece(seed))
+  expect_kept_played(varied.piece(seed))
+}
+
+fn expect_kept_played(piece: Arrangement) {
   prices = old_module.prices_for(piece)
   markings = piece.notes.map(note => note.marking)
   var kept = Set<Size>()
