@@ -44,6 +44,32 @@ test "both scores are her module's in a varied piece" (seed: u64, width: Narrow)
   expect_whole_piece_prices(varied.piece(seed), width)
 }
 
+test "each phrase keeps the old split, unless it gets something strictly better" (
+  seed: u64,
+  width: Narrow,
+) {
+  piece = varied.piece(seed)
+  plan = make(piece, width)
+  rest_ms = old_module.prices_for(piece).rest_ms()
+  var phrases = List<List<Int>>()
+  for index, note in piece.notes {
+    if index == 0 or note.ms - piece.notes[index - 1].ms >= rest_ms { phrases.push([]) }
+    phrases[phrases.size - 1].push(index)
+  }
+
+  for phrase in phrases {
+    expect phrase.all(i => plan.chosen[i] == plan.split[i])
+      or score(plan.notes, plan.chosen, phrase) < score(plan.notes, plan.split, phrase)
+  }
+}
+
+// Of the notes at those indexes: the marked ones that are flagged, all that are, and the effort.
+fn score(notes: [Note], strokes: [Stroke?], indexes: [Int]) -> (Int, Int, Int) {
+  flagged = indexes.filter(i => strokes[i] is none)
+  points = indexes.sum(i => Int(strokes[i]?.effort else 0))
+  (flagged.count(i => notes[i].marking is not none), flagged.size, points)
+}
+
 // This goes by her body and the keyboard, and asks her module nothing.
 fn expect_possible(plan: Plan, hands: Measures, feet: Measures) {
   for j, later in plan.notes {

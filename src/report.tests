@@ -1,3 +1,5 @@
+import ./varied { Pace }
+
 fn report(source: Str) -> Text {
   piece = arrangement.read(source)
   text(piece, plan.make(piece))
@@ -61,4 +63,66 @@ expect last_part("limit 2\n0 4 C6 C8")
 
 test "a bar that only the old split couldn't play isn't listed" {
   expect last_part("1 1 C5 E5") == "No bar is too demanding.\n"
+}
+
+// The three parts of a report, as the words on each of their lines.
+fn printed_words(source: Str) -> List<List<List<Text>>> {
+  piece = arrangement.read(source)
+  printed = text(piece, plan.make(piece, width: 8))
+  printed.split_text("\n\n").map(part => part.lines().map(line => line.words().map(it => "{it}")))
+}
+
+// A dash stands for an unplayable note.
+fn printed_effort(row: [Text]) -> Int {
+  if row[4] == "-" { 0 } else { row[4].to_int() else panic("an effort is a number") }
+}
+
+test "every note is printed once, with a limb that may have it or as unplayable" (seed: u64) {
+  drawn = varied.draw(seed)
+  parts = printed_words(drawn.text)
+  rows = parts[0][1..]
+  expect rows.size == drawn.notes.size
+  for index, note in drawn.notes {
+    row = rows[index]
+    expect row[..3].join(" ") == "{note.bar} {note.beat} {note.name}"
+    expect (row[3] == "-") == row.has("UNPLAYABLE:") and (row[3] == "-") == (row[4] == "-")
+    if row[3] == "-" { continue }
+    expect drawn.bells.has(note.pitch)
+    expect row[3] is "LH" | "RH" or (row[3] is "LF" | "RF" and drawn.pedals.has(note.pitch))
+    if note.marking is some(marked) { expect row[3] == marked.label }
+  }
+
+  expect parts[1][1][3] == "{rows.count(row => row[5].ends_with("!"))}"
+  expect parts[1][2].join(" ")
+    == "new assignment {rows.sum(row => printed_effort(row))} {rows.count(row => row[3] == "-")}"
+}
+
+test "the bars that are listed are just those that the printed notes make too demanding" (
+  seed: u64,
+) {
+  drawn = varied.draw(seed)
+  parts = printed_words(drawn.text)
+  var expected = List<Text>()
+  for bar, Pace { tempo, meter } in drawn.paces {
+    rows = parts[0][1..].filter(row => row[0] == "{bar}")
+    var reasons = List<Text>()
+    missed = rows.count(row => row[3] == "-")
+    if missed > 0 {
+      reasons.push("{missed} unplayable {if missed == 1 { "note" } else { "notes" }}")
+    }
+
+    // The bar lasts 60 * meter / tempo seconds.
+    var rate = 0
+    points = rows.sum(row => printed_effort(row))
+    while rate * 60 * meter < points * tempo { rate += 1 }
+    if rate > drawn.limit {
+      reasons.push("effort of {rate} a second, over her limit of {drawn.limit}")
+    }
+
+    if not reasons.is_empty() { expected.push("bar {bar}: {reasons.join(", and ")}") }
+  }
+
+  expect parts[2].map(words => words.join(" "))
+    == ["{if expected.is_empty() { "No bar is too demanding." } else { "Too demanding:" }}"]
+      + expected
 }
