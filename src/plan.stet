@@ -1,7 +1,7 @@
 // Assigns a whole piece. In each phrase, the search's answer stands only if her module prices it
 // better than the old split, so the promises here don't depend on how well the search does.
 import ./arrangement { Arrangement }
-import ./assignment { Stroke, effort, keeps_rules, priced, unplayable }
+import ./assignment { Stroke, effort, is_priced, keeps_rules, priced, unplayable }
 import ./music { Limb, Note, Tower }
 import ./old_module { OldModule, Prices }
 import ./search { Cost, Searcher, Width }
@@ -33,6 +33,13 @@ spec fn all_keep_rules(tower: Tower, notes: [Note], strokes: [Stroke?]) -> Bool 
     and every i in 0..notes.size { keeps_rules(tower, notes[i], strokes[i]) }
 }
 
+// The plan's split has the limbs that her module gave for these notes, at its prices for them.
+spec fn has_old_split(plan: Plan, tower: Tower, notes: [Note]) -> Bool {
+  (any OldModule.split(asked) returned limbs {
+    asked == notes.map(note => (note.pitch, note.marking)) and limbs == plan.split_limbs
+  }) and is_priced(tower, notes, plan.split_limbs.map(limb => some(limb)), plan.split)
+}
+
 pub fn make(piece: Arrangement, width: Width = search.usual_width) -> Plan {
   // Every note comes back as it was, with one stroke or none.
   claim if succeeds {
@@ -43,7 +50,16 @@ pub fn make(piece: Arrangement, width: Width = search.usual_width) -> Plan {
     every i in 0..piece.notes.size { keeps_rules(piece.tower, piece.notes[i], result.chosen[i]) }
   }
 
+  claim if succeeds { has_old_split(result, piece.tower, piece.notes) }
   claim if succeeds { is_no_harder(result.chosen, result.split) }
+
+  // Every price is for this tower and these measurements.
+  claim before Prices.open(batons, pedals, hands, feet) {
+    batons == piece.tower.bells.keys()
+      and pedals == piece.tower.pedals.keys()
+      and hands == piece.hands
+      and feet == piece.feet
+  }
 
   prices = old_module.prices_for(piece)
   var searcher = Searcher(prices, piece.tower, width)
@@ -57,21 +73,21 @@ fn assign(edit searcher: Searcher, prices: Prices, tower: Tower, notes: [Note]) 
       and is_no_harder(result.chosen, result.split)
   }
 
+  claim if succeeds { has_old_split(result, tower, notes) }
+
   split_limbs = OldModule.split(notes.map(note => (note.pitch, note.marking)))
+  split = priced(prices, tower, notes, split_limbs.map(limb => some(limb)))
   rest_ms = prices.rest_ms()
-  var split = List<Stroke?>(), chosen = List<Stroke?>(), start = 0
+  var chosen = List<Stroke?>(), start = 0
   while start < notes.size {
     // The claims hold of the phrases that are done.
-    invariant chosen.size == start and start <= notes.size and is_no_harder(chosen, split)
+    invariant chosen.size == start and start <= notes.size and is_no_harder(chosen, split[..start])
 
     // Whichever assignment wins a phrase, it came from `priced`.
     invariant every i in 0..start { keeps_rules(tower, notes[i], chosen[i]) }
 
     end = phrase_end(notes, start, rest_ms)
-    phrase = notes[start..end]
-    by_pitch = priced(prices, tower, phrase, split_limbs[start..end].map(limb => some(limb)))
-    chosen.extend(assign_phrase(edit searcher, prices, tower, phrase, by_pitch))
-    split.extend(by_pitch)
+    chosen.extend(assign_phrase(edit searcher, prices, tower, notes[start..end], split[start..end]))
     start = end
   }
 
