@@ -4,6 +4,10 @@ import ./arrangement { Arrangement }
 import ./assignment { Stroke, effort, is_priced, keeps_rules, priced, unplayable }
 import ./music { Limb, Note, Tower }
 import ./old_module { OldModule, Prices }
+import ./rules {
+  all_keep_rules, beats, each_phrase_improves, improves, is_break, is_no_harder, is_phrase,
+  is_playable, marked_flagged,
+}
 import ./search { Cost, Searcher, Width }
 
 // Each list has one item for each note.
@@ -12,25 +16,6 @@ pub data Plan {
   split_limbs: List<Limb>,  // what the old split asks for, even where that's unplayable
   split: List<Stroke?>,
   chosen: List<Stroke?>,
-}
-
-spec fn is_playable(strokes: [Stroke?]) -> Bool {
-  every stroke in strokes { stroke is not none }
-}
-
-spec fn is_no_harder(chosen: [Stroke?], split: [Stroke?]) -> Bool {
-  if is_playable(split) {
-    is_playable(chosen)
-      and chosen.sum(each => Int(each?.effort else 0))
-        <= split.sum(each => Int(each?.effort else 0))
-  } else {
-    true
-  }
-}
-
-spec fn all_keep_rules(tower: Tower, notes: [Note], strokes: [Stroke?]) -> Bool {
-  strokes.size == notes.size
-    and every i in 0..notes.size { keeps_rules(tower, notes[i], strokes[i]) }
 }
 
 // The plan's split has the limbs that her module gave for these notes, at its prices for them.
@@ -52,6 +37,11 @@ pub fn make(piece: Arrangement, width: Width = search.usual_width) -> Plan {
 
   claim if succeeds { has_old_split(result, piece.tower, piece.notes) }
   claim if succeeds { is_no_harder(result.chosen, result.split) }
+  claim if succeeds {
+    any Prices.rest_ms(_) returned rest_ms {
+      each_phrase_improves(piece.notes, rest_ms, result.chosen, result.split)
+    }
+  }
 
   // Every price is for this tower and these measurements.
   claim before Prices.open(batons, pedals, hands, feet) {
@@ -74,6 +64,11 @@ fn assign(edit searcher: Searcher, prices: Prices, tower: Tower, notes: [Note]) 
   }
 
   claim if succeeds { has_old_split(result, tower, notes) }
+  claim if succeeds {
+    any Prices.rest_ms(_) returned rest_ms {
+      each_phrase_improves(notes, rest_ms, result.chosen, result.split)
+    }
+  }
 
   split_limbs = OldModule.split(notes.map(note => (note.pitch, note.marking)))
   split = priced(prices, tower, notes, split_limbs.map(limb => some(limb)))
@@ -82,6 +77,8 @@ fn assign(edit searcher: Searcher, prices: Prices, tower: Tower, notes: [Note]) 
   while start < notes.size {
     // The claims hold of the phrases that are done.
     invariant chosen.size == start and start <= notes.size and is_no_harder(chosen, split[..start])
+    invariant is_break(notes, rest_ms, start)
+      and each_phrase_improves(notes, rest_ms, chosen, split)
 
     // Whichever assignment wins a phrase, it came from `priced`.
     invariant every i in 0..start { keeps_rules(tower, notes[i], chosen[i]) }
@@ -103,7 +100,7 @@ fn assign_phrase(
 ) -> List<Stroke?> {
   proved require all_keep_rules(tower, notes, split)
   claim if succeeds {
-    all_keep_rules(tower, notes, result) and is_no_harder(result, split)
+    all_keep_rules(tower, notes, result) and improves(notes, result, split)
   }
 
   searched = priced(prices, tower, notes, searcher.limbs_for(notes))
@@ -147,12 +144,20 @@ fn with_marked_saved(
   proved require all_keep_rules(tower, notes, found) and all_keep_rules(tower, notes, alone)
   claim if succeeds { all_keep_rules(tower, notes, result) }
   claim if succeeds {
-    marked_left_out(notes, result) <= marked_left_out(notes, alone)
+    marked_flagged(notes, result) <= marked_flagged(notes, alone)
+  }
+
+  claim if succeeds {
+    result == found or marked_flagged(notes, result) < marked_flagged(notes, found)
   }
 
   // `bare` leaves out every unmarked note.
   var best = copy found, bare = copy alone
   loop {
+    invariant all_keep_rules(tower, notes, best) and all_keep_rules(tower, notes, bare)
+    invariant bare == alone or marked_flagged(notes, bare) < marked_flagged(notes, alone)
+    invariant best == found or marked_flagged(notes, best) < marked_flagged(notes, found)
+
     if marked_left_out(notes, bare) < marked_left_out(notes, best) {
       searched = priced(prices, tower, notes, searcher.limbs_for(notes, marked_played(notes, bare)))
       best = if is_better(notes, searched, bare) { searched } else { bare }
@@ -176,6 +181,7 @@ fn marked_played(notes: [Note], strokes: [Stroke?]) -> Set<Size> {
 // A phrase ends at a silence that frees every limb, so phrases can be assigned separately.
 fn phrase_end(notes: [Note], start: Size, rest_ms: Int) -> Size {
   require start < notes.size
+  claim if is_break(notes, rest_ms, start) { is_phrase(notes, rest_ms, start, result) }
   claim start < result <= notes.size
 
   for next in start + 1..notes.size {
@@ -187,6 +193,8 @@ fn phrase_end(notes: [Note], start: Size, rest_ms: Int) -> Size {
 
 // A tie isn't better, so she doesn't relearn a phrase for nothing.
 fn is_better(notes: [Note], searched: [Stroke?], rival: [Stroke?]) -> Bool {
+  proved require searched.size == notes.size and rival.size == notes.size
+  claim result == beats(notes, searched, rival)
   claim if result { is_no_harder(searched, rival) }
 
   cost(notes, searched) < cost(notes, rival)
@@ -201,6 +209,8 @@ fn cost(notes: [Note], strokes: [Stroke?]) -> Cost {
 }
 
 fn marked_left_out(notes: [Note], strokes: [Stroke?]) -> Int {
+  require strokes.size == notes.size
+  claim result == marked_flagged(notes, strokes)
   claim if is_playable(strokes) { result == 0 }
 
   var count = 0

@@ -113,7 +113,7 @@ test "whatever her measurements, no limb goes too far, too fast or too far acros
   expect_possible(make(arrangement.read(drawn.text), width), drawn.hands, drawn.feet)
 }
 
-fn marked_flagged(plan: Plan) -> List<Int> {
+fn flagged_markings(plan: Plan) -> List<Int> {
   List
     .filled_by(plan.notes.size, i => i)
     .filter(i => plan.notes[i].marking is not none and plan.chosen[i] is none)
@@ -125,7 +125,7 @@ test "no more marked notes are flagged than with the unmarked ones taken out" (
 ) {
   for piece in [samples.crowded_piece(seed), varied.piece(seed)] {
     alone = Arrangement { ..piece, notes: piece.notes.filter(note => note.marking is not none) }
-    expect marked_flagged(make(piece, width)).size <= marked_flagged(make(alone, width)).size
+    expect flagged_markings(make(piece, width)).size <= flagged_markings(make(alone, width)).size
   }
 }
 
@@ -136,7 +136,7 @@ test "leaving out the unmarked notes wouldn't make room for a marked one that's 
   for piece in [samples.crowded_piece(seed), varied.piece(seed)] {
     plan = make(piece, width)
     prices = old_module.prices_for(piece)
-    flagged = marked_flagged(plan)
+    flagged = flagged_markings(plan)
     for wanted in flagged {
       limbs = List.filled_by(piece.notes.size, i => if i != wanted and flagged.has(i) {
         none

@@ -1,0 +1,68 @@
+// The terms in which plan.stet states its claims. They share no code with the planning that they
+// judge, so that one slip can't change both.
+import ./assignment { Stroke, keeps_rules }
+import ./music { Note, Tower }
+
+pub spec fn all_keep_rules(tower: Tower, notes: [Note], strokes: [Stroke?]) -> Bool {
+  strokes.size == notes.size
+    and every i in 0..notes.size { keeps_rules(tower, notes[i], strokes[i]) }
+}
+
+pub spec fn is_playable(strokes: [Stroke?]) -> Bool {
+  every stroke in strokes { stroke is not none }
+}
+
+spec fn points(strokes: [Stroke?]) -> Int { strokes.sum(each => Int(each?.effort else 0)) }
+
+pub spec fn flagged(strokes: [Stroke?]) -> Int { strokes.count(each => each is none) }
+
+pub spec fn marked_flagged(notes: [Note], strokes: [Stroke?]) -> Int {
+  range_list(0, min(notes.size, strokes.size))
+    .count(i => notes[i].marking is not none and strokes[i] is none)
+}
+
+pub spec fn is_no_harder(chosen: [Stroke?], split: [Stroke?]) -> Bool {
+  if is_playable(split) { is_playable(chosen) and points(chosen) <= points(split) } else { true }
+}
+
+// It flags fewer marked notes, or failing that fewer notes, or failing that takes less effort.
+pub spec fn beats(notes: [Note], strokes: [Stroke?], rival: [Stroke?]) -> Bool {
+  (marked, rival_marked) = (marked_flagged(notes, strokes), marked_flagged(notes, rival))
+  if marked != rival_marked { return marked < rival_marked }
+  if flagged(strokes) != flagged(rival) { return flagged(strokes) < flagged(rival) }
+  points(strokes) < points(rival)
+}
+
+// Whether `at` is either end of the piece, or the index of a note that follows a rest.
+pub spec fn is_break(notes: [Note], rest_ms: Int, at: Int) -> Bool {
+  at <= 0 or at >= notes.size or notes[at].ms - notes[at - 1].ms >= rest_ms
+}
+
+pub spec fn is_phrase(notes: [Note], rest_ms: Int, start: Int, end: Int) -> Bool {
+  0 <= start < end <= notes.size
+    and is_break(notes, rest_ms, start)
+    and is_break(notes, rest_ms, end)
+    and every at in start + 1..end { not is_break(notes, rest_ms, at) }
+}
+
+// A phrase keeps the old split unless it gets something strictly better. And whatever "better"
+// comes to mean, a phrase that she could play stays playable, with no more effort.
+pub spec fn improves(notes: [Note], chosen: [Stroke?], split: [Stroke?]) -> Bool {
+  (chosen == split or beats(notes, chosen, split)) and is_no_harder(chosen, split)
+}
+
+// That holds of every phrase that has been assigned.
+pub spec fn each_phrase_improves(
+  notes: [Note],
+  rest_ms: Int,
+  chosen: [Stroke?],
+  split: [Stroke?],
+) -> Bool {
+  chosen.size <= split.size and every start in 0..chosen.size {
+    every end in start + 1..=chosen.size {
+      if is_phrase(notes, rest_ms, start, end) {
+        improves(notes[start..end], chosen[start..end], split[start..end])
+      }
+    }
+  }
+}
