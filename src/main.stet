@@ -3,6 +3,7 @@
 // Reads a carillon arrangement from the file, or from standard input, and prints a limb for each
 // note.
 import cli
+import glue
 import io
 import system
 import ./arrangement
@@ -31,7 +32,12 @@ fn run(options: Options) {
   }
 
   made = plan.make(piece) catch e {
-    fail Failure { exit_code: 1, message: "the Python module failed: {e.message}" }
+    reason = match e {
+      glue.LibraryError(error) => error.message
+      plan.Contradiction(contradiction) => contradiction.message
+    }
+
+    fail Failure { exit_code: 1, message: "the Python module failed: {reason}" }
   }
 
   io.with_stdout(add => add(report.text(piece, made))) catch e {

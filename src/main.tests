@@ -1,7 +1,7 @@
 // These tests run the real main, and the real Python module, on a simulated machine.
 import glue
 import server/scenarios { CommandResult, run_command, write_file }
-import ./old_module { OldModule }
+import ./old_module { OldModule, Prices }
 
 const piece = "1 1 C3\n1 2 C6\n"
 
@@ -48,6 +48,17 @@ test "an exception in her module is reported" with scenarios {
   OldModule.split.answer_next(glue.LibraryError { message: "oops" })
   with_tool(() => {
     expect run_command("piece") == refusal(1, "the Python module failed: oops")
+  })
+}
+
+test "nothing is printed if a rest doesn't free the limbs, as her module said it would"
+    with scenarios {
+  for _ in 0..2 { Prices.rest_ms.answer_next(100) }
+  with_tool(() => {
+    expect run_command("", input: "1 1 C5:RH\n1 1.1 C7:RH") == refusal(
+      1,
+      "the Python module failed: its prices for the whole piece aren't those for its phrases",
+    )
   })
 }
 

@@ -18,6 +18,9 @@ pub data Plan {
   chosen: List<Stroke?>,
 }
 
+// Her module's answers don't fit together, so the plan can't be trusted.
+pub data Contradiction { message: Text }
+
 // The plan's split has the limbs that her module gave for these notes, at its prices for them.
 spec fn has_old_split(plan: Plan, tower: Tower, notes: [Note]) -> Bool {
   (any OldModule.split(asked) returned limbs {
@@ -36,6 +39,10 @@ pub fn make(piece: Arrangement, width: Width = search.usual_width) -> Plan {
   }
 
   claim if succeeds { has_old_split(result, piece.tower, piece.notes) }
+  claim if succeeds {
+    is_priced(piece.tower, piece.notes, result.chosen.map(stroke => stroke?.limb), result.chosen)
+  }
+
   claim if succeeds { is_no_harder(result.chosen, result.split) }
   claim if succeeds {
     any Prices.rest_ms(_) returned rest_ms {
@@ -53,7 +60,15 @@ pub fn make(piece: Arrangement, width: Width = search.usual_width) -> Plan {
 
   prices = old_module.prices_for(piece)
   var searcher = Searcher(prices, piece.tower, width)
-  assign(edit searcher, prices, piece.tower, piece.notes)
+  plan = assign(edit searcher, prices, piece.tower, piece.notes)
+
+  // The phrases were priced apart, which is only right if a rest frees every limb, as it should.
+  limbs = plan.chosen.map(stroke => stroke?.limb)
+  if priced(prices, piece.tower, piece.notes, limbs) != plan.chosen {
+    fail Contradiction { message: "its prices for the whole piece aren't those for its phrases" }
+  }
+
+  plan
 }
 
 fn assign(edit searcher: Searcher, prices: Prices, tower: Tower, notes: [Note]) -> Plan {
