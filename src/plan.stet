@@ -5,7 +5,7 @@ import ./assignment { Stroke, effort, is_priced, keeps_rules, priced, unplayable
 import ./music { Limb, Note, Tower }
 import ./old_module { OldModule, Prices }
 import ./rules {
-  all_keep_rules, beats, each_phrase_improves, improves, is_break, is_no_harder, is_phrase,
+  all_keep_rules, beats, each_phrase_improves, flagged, improves, is_break, is_no_harder, is_phrase,
   is_playable, marked_flagged,
 }
 import ./search { Cost, Searcher, Width }
@@ -28,6 +28,27 @@ spec fn has_old_split(plan: Plan, tower: Tower, notes: [Note]) -> Bool {
   }) and is_priced(tower, notes, plan.split_limbs.map(limb => some(limb)), plan.split)
 }
 
+// No marked note is flagged, or there's no unmarked one to blame. Or else the marked notes were
+// assigned by themselves, as a piece of their own would be, and that flagged at least as many.
+spec fn spares_marked(notes: [Note], chosen: [Stroke?]) -> Bool {
+  marked_flagged(notes, chosen) == 0
+    or notes.all(note => note.marking is not none)
+    or any assign(notes: marked) returned alone {
+      marked == notes.filter(note => note.marking is not none)
+        and marked_flagged(notes, chosen) <= flagged(alone.chosen)
+    }
+}
+
+spec fn each_phrase_spares_marked(notes: [Note], rest_ms: Int, chosen: [Stroke?]) -> Bool {
+  every start in 0..chosen.size {
+    every end in start + 1..=chosen.size {
+      if is_phrase(notes, rest_ms, start, end) {
+        spares_marked(notes[start..end], chosen[start..end])
+      }
+    }
+  }
+}
+
 pub fn make(piece: Arrangement, width: Width = search.usual_width) -> Plan {
   // Every note comes back as it was, with one stroke or none.
   claim if succeeds {
@@ -47,6 +68,7 @@ pub fn make(piece: Arrangement, width: Width = search.usual_width) -> Plan {
   claim if succeeds {
     any Prices.rest_ms(_) returned rest_ms {
       each_phrase_improves(piece.notes, rest_ms, result.chosen, result.split)
+        and each_phrase_spares_marked(piece.notes, rest_ms, result.chosen)
     }
   }
 
@@ -82,6 +104,7 @@ fn assign(edit searcher: Searcher, prices: Prices, tower: Tower, notes: [Note]) 
   claim if succeeds {
     any Prices.rest_ms(_) returned rest_ms {
       each_phrase_improves(notes, rest_ms, result.chosen, result.split)
+        and each_phrase_spares_marked(notes, rest_ms, result.chosen)
     }
   }
 
@@ -94,6 +117,7 @@ fn assign(edit searcher: Searcher, prices: Prices, tower: Tower, notes: [Note]) 
     invariant chosen.size == start and start <= notes.size and is_no_harder(chosen, split[..start])
     invariant is_break(notes, rest_ms, start)
       and each_phrase_improves(notes, rest_ms, chosen, split)
+    invariant each_phrase_spares_marked(notes, rest_ms, chosen)
 
     // Whichever assignment wins a phrase, it came from `priced`.
     invariant every i in 0..start { keeps_rules(tower, notes[i], chosen[i]) }
@@ -118,6 +142,8 @@ fn assign_phrase(
     all_keep_rules(tower, notes, result) and improves(notes, result, split)
   }
 
+  claim if succeeds { spares_marked(notes, result) }
+
   searched = priced(prices, tower, notes, searcher.limbs_for(notes))
   best = if is_better(notes, searched, split) { searched } else { split }
 
@@ -138,12 +164,43 @@ fn marked_alone(
   notes: [Note],
 ) -> List<Stroke?> {
   claim if succeeds { all_keep_rules(tower, notes, result) }
+  claim if succeeds {
+    any assign(notes: marked) returned alone {
+      marked == notes.filter(note => note.marking is not none)
+        and marked_flagged(notes, result) == flagged(alone.chosen)
+    }
+  }
 
-  marked = List.filled_by(notes.size, i => i).filter(i => notes[i].marking is not none)
-  alone = assign(edit searcher, prices, tower, marked.map(i => notes[i]))
-  var limbs = List.filled<Limb?>(notes.size, none)
-  for at, stroke in alone.chosen { limbs[marked[at]] = stroke?.limb }
-  priced(prices, tower, notes, limbs)
+  alone = assign(edit searcher, prices, tower, notes.filter(note => note.marking is not none))
+  among_unmarked(tower, notes, alone.chosen)
+}
+
+// Puts the strokes of the marked notes in their places, and leaves out the other notes.
+fn among_unmarked(tower: Tower, notes: [Note], marked: [Stroke?]) -> List<Stroke?> {
+  proved require all_keep_rules(tower, notes.filter(note => note.marking is not none), marked)
+  claim all_keep_rules(tower, notes, result)
+  claim marked_flagged(notes, result) == flagged(marked)
+
+  var strokes = List<Stroke?>(), used = 0
+  for index, note in notes {
+    invariant used == notes[..index].count(it => it.marking is not none)
+    invariant all_keep_rules(tower, notes[..index], strokes)
+    invariant marked_flagged(notes, strokes) == flagged(marked[..used])
+
+    if note.marking is none {
+      strokes.push(none)
+    } else {
+      prove notes.filter(it => it.marking is not none)[used] == note by {
+        prove notes == notes[..index] + notes[index..]
+        filter_join(notes[..index], notes[index..], it => it.marking is not none)
+      }
+
+      strokes.push(marked[used])
+      used += 1
+    }
+  }
+
+  strokes
 }
 
 // A thick phrase can crowd the ways that save a marked note out of the search. So for as long as

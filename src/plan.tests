@@ -65,9 +65,9 @@ test "each phrase keeps the old split, unless it gets something strictly better"
 
 // Of the notes at those indexes: the marked ones that are flagged, all that are, and the effort.
 fn score(notes: [Note], strokes: [Stroke?], indexes: [Int]) -> (Int, Int, Int) {
-  flagged = indexes.filter(i => strokes[i] is none)
+  missed = indexes.filter(i => strokes[i] is none)
   points = indexes.sum(i => Int(strokes[i]?.effort else 0))
-  (flagged.count(i => notes[i].marking is not none), flagged.size, points)
+  (missed.count(i => notes[i].marking is not none), missed.size, points)
 }
 
 // This goes by her body and the keyboard, and asks her module nothing.
@@ -136,9 +136,9 @@ test "leaving out the unmarked notes wouldn't make room for a marked one that's 
   for piece in [samples.crowded_piece(seed), varied.piece(seed)] {
     plan = make(piece, width)
     prices = old_module.prices_for(piece)
-    flagged = flagged_markings(plan)
-    for wanted in flagged {
-      limbs = List.filled_by(piece.notes.size, i => if i != wanted and flagged.has(i) {
+    missed = flagged_markings(plan)
+    for wanted in missed {
+      limbs = List.filled_by(piece.notes.size, i => if i != wanted and missed.has(i) {
         none
       } else {
         piece.notes[i].marking
