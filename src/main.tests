@@ -1,7 +1,7 @@
 // These tests run the real main, and the real Python module, on a simulated machine.
 import glue
 import server/scenarios { CommandResult, run_command, write_file }
-import ./old_module { OldModule, Prices }
+import ./old_module { Body, OldModule, Pair, Prices }
 
 const piece = "1 1 C3\n1 2 C6\n"
 
@@ -59,6 +59,15 @@ test "nothing is printed if a rest doesn't free the limbs, as her module said it
       1,
       "the Python module failed: its prices for the whole piece aren't those for its phrases",
     )
+  })
+}
+
+test "nothing is printed if her module allows what her measurements rule out" with scenarios {
+  usual = OldModule.body()
+  OldModule.body.answer_next(Body { ..usual, hands: Pair { ..usual.hands, reach: 100 } })
+  with_tool(() => {
+    expect run_command("", input: "2 1 C5 C6")
+      == refusal(1, "the Python module failed: it allows C6 in bar 2, beyond her reach or speed")
   })
 }
 

@@ -3,7 +3,7 @@
 import dataclasses
 
 import carillon
-from stet import Limb, Link
+from stet import Body, Limb, Link, Pair
 
 LABELS = {
     Limb.left_hand: carillon.LEFT_HAND,
@@ -42,6 +42,14 @@ class Prices:
 
     def rest_ms(self):
         return self.prices.rest
+
+
+def body():
+    def pair(hers, limb):
+        key_mm = [carillon.position(limb, pitch) for pitch in range(128)]
+        return Pair(hers.reach, hers.speed, hers.stroke, key_mm)
+
+    return Body(pair(carillon.HER_HANDS, carillon.LEFT_HAND), pair(carillon.HER_FEET, carillon.LEFT_FOOT))
 
 
 def split(notes):

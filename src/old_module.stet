@@ -12,12 +12,19 @@ pub data Attempt { ms: Size, pitch: Pitch, limb: Limb? }
 // `stance` if the other hand or foot does. Each is none if she can't do that.
 pub data Link { move: Effort?, stance: Effort? }
 
+// Her module's measurements of her hands or her feet, and how far to the right each pitch lies on
+// their keyboard.
+pub data Pair { reach: u32, speed: u32, stroke: u32, key_mm: [i32; 128] }
+pub data Body { hands: Pair, feet: Pair }
+
 // Her prices at one tower.
 pub foreign type Prices
 
 pub port OldModule {
   Prices.open(batons: [Pitch], pedals: [Pitch], hands: Ability, feet: Ability) -> Prices
     fails glue.LibraryError
+
+  body() readonly -> Body fails glue.LibraryError
 
   // The limb that the fixed split gives each pitch and marking. It knows nothing of the tower.
   split(notes: [(Pitch, Limb?)]) readonly -> List<Limb> fails glue.LibraryError

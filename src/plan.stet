@@ -2,6 +2,7 @@
 // better than the old split, so the promises here don't depend on how well the search does.
 import ./arrangement { Arrangement }
 import ./assignment { Stroke, effort, is_priced, keeps_rules, priced, unplayable }
+import ./body
 import ./music { Limb, Note, Tower }
 import ./old_module { OldModule, Prices }
 import ./rules {
@@ -72,6 +73,23 @@ pub fn make(piece: Arrangement, width: Width = search.usual_width) -> Plan {
     }
   }
 
+  claim if succeeds {
+    any OldModule.body() returned usual {
+      body.is_possible(body.adjusted(usual, piece.hands, piece.feet), piece.notes, result.chosen)
+    }
+  }
+
+  // No limb has two bells at once, whatever her module says of her.
+  claim if succeeds {
+    every j in 0..piece.notes.size {
+      every i in 0..j {
+        if result.chosen[i] is some(stroke) and result.chosen[j]?.limb == stroke.limb {
+          piece.notes[i].ms < piece.notes[j].ms
+        }
+      }
+    }
+  }
+
   // Every price is for this tower and these measurements.
   claim before Prices.open(batons, pedals, hands, feet) {
     batons == piece.tower.bells.keys()
@@ -88,6 +106,12 @@ pub fn make(piece: Arrangement, width: Width = search.usual_width) -> Plan {
   limbs = plan.chosen.map(stroke => stroke?.limb)
   if priced(prices, piece.tower, piece.notes, limbs) != plan.chosen {
     fail Contradiction { message: "its prices for the whole piece aren't those for its phrases" }
+  }
+
+  hers = body.adjusted(OldModule.body(), piece.hands, piece.feet)
+  if body.find_impossible(hers, piece.notes, plan.chosen) is some(at) {
+    Note { name, bar, .. } = piece.notes[at]
+    fail Contradiction { message: "it allows {name} in bar {bar}, beyond her reach or speed" }
   }
 
   plan
