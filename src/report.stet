@@ -2,9 +2,9 @@
 import unicode
 import ./arrangement { Arrangement }
 import ./assignment { Stroke, effort, unplayable }
+import ./demands { Demand }
 import ./music { Limb, Note, Tower }
 import ./plan { Plan }
-import ./timing { Bar }
 
 pub fn text(piece: Arrangement, made: Plan) -> Text {
   [note_list(piece.tower, made), scores(made), demanding_bars(piece, made)].join("\n")
@@ -71,31 +71,23 @@ fn score(name: Str, strokes: [Stroke?]) -> List<Text> {
 }
 
 fn demanding_bars(piece: Arrangement, made: Plan) -> Text {
-  var bars = Map<Bar, List<Stroke?>>()
-  for index, note in made.notes { bars.get_or_insert(note.bar, []).push(made.chosen[index]) }
-
   var lines = ""
-  for bar, strokes in bars {
-    reasons = demands(piece, bar, strokes)
-    if not reasons.is_empty() { lines.add("  bar {bar}: {reasons.join(", and ")}\n") }
+  for demand in demands.too_demanding(piece, made) {
+    lines.add("  bar {demand.bar}: {reasons(demand, piece.limit).join(", and ")}\n")
   }
 
   if lines.is_empty() { "No bar is too demanding.\n" } else { "Too demanding:\n{lines}" }
 }
 
-// The reasons why a bar is too demanding, if it is.
-fn demands(piece: Arrangement, bar: Bar, strokes: [Stroke?]) -> List<Text> {
-  var reasons = List<Text>()
-  missed = unplayable(strokes)
-  if missed > 0 {
-    reasons.push(missed.with_noun("unplayable note", "unplayable notes"))
+fn reasons(demand: Demand, limit: Int) -> List<Text> {
+  var said = List<Text>()
+  if demand.unplayable > 0 {
+    said.push(demand.unplayable.with_noun("unplayable note", "unplayable notes"))
   }
 
-  // Rounding up makes the whole number exceed her limit just when the exact rate does.
-  rate = (effort(strokes) * piece.timeline.tempo(bar)).ceil_div(60 * piece.timeline.meter(bar))
-  if rate > piece.limit {
-    reasons.push("effort of {rate} a second, over her limit of {piece.limit}")
+  if demand.rate > limit {
+    said.push("effort of {demand.rate} a second, over her limit of {limit}")
   }
 
-  reasons
+  said
 }

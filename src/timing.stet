@@ -35,6 +35,8 @@ type Section { first: Bar, tempo: Tempo, meter: Meter }
 const opening = Section { first: 0, tempo: 60, meter: 4 }
 
 pub type Timeline { sections: List<Section> }
+  // So every bar has a section.
+  claim @sections.size > 0 and @sections[0].first == 0
 
 // Each map has the bars at which its value changes. Before those, it's 60 a minute and 4 to a bar.
 pub fn Timeline.new(tempos: Map<Bar, Tempo>, meters: Map<Bar, Meter>) -> Timeline {
@@ -52,6 +54,8 @@ pub fn Timeline.new(tempos: Map<Bar, Tempo>, meters: Map<Bar, Meter>) -> Timelin
 }
 
 fn Timeline.section(self, bar: Bar) -> Section {
+  claim never panics
+
   @sections[@sections.partition_point(section => section.first <= bar) - 1]
 }
 
