@@ -26,6 +26,20 @@ fn read_text(file: cli.File?) -> Text {
 }
 
 fn run(options: Options) {
+  // What's printed is the report of the plan that was made for the arrangement that was read.
+  claim if succeeds {
+    any read_text(file) returned source {
+      any arrangement.read(text) returned piece {
+        any plan.make(planned, _) returned made {
+          identical(file, options.file)
+            and text == source
+            and identical(planned, piece)
+            and io.printed() == report.text(piece, made).bytes
+        }
+      }
+    }
+  }
+
   source = read_text(options.file)
   piece = arrangement.read(source) catch e {
     fail Failure { exit_code: 2, message: "line {e.line}: {e.message}" }
