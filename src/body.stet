@@ -74,13 +74,9 @@ pub fn find_impossible(body: Body, notes: [Note], strokes: [Stroke?]) -> Size? {
 
     limb = strokes[index]?.limb else continue
     pair = if limb.is_foot { body.feet } else { body.hands }
-    if latest[Int(limb)] is some(at) and not can_move(pair, notes[at], note) {
-      prove not fit(body, notes, strokes, at, index)
-      return index
-    }
+    if latest[Int(limb)] is some(at) and not can_move(pair, notes[at], note) { return index }
 
     if latest[Int(limb.partner)] is some(at) and not can_reach(pair, notes[at], note) {
-      prove not fit(body, notes, strokes, at, index)
       return index
     }
 
@@ -88,7 +84,6 @@ pub fn find_impossible(body: Body, notes: [Note], strokes: [Stroke?]) -> Size? {
     prove every i in 0..index { fit(body, notes, strokes, i, index) } by {
       if strokes[i] is some(earlier) and latest[Int(earlier.limb)] is some(at) and i < at {
         prove fit(body, notes, strokes, i, at)
-        follows_by_way_of(body, notes[i], notes[at], earlier.limb, note, limb)
       }
     }
 
@@ -120,9 +115,4 @@ spec fn is_latest(strokes: [Stroke?], end: Int, limb: Limb, found: Size?) -> Boo
     and every i in 0..end {
       if strokes[i]?.limb == limb { found is some(at) and i <= at }
     }
-}
-
-proof fn follows_by_way_of(body: Body, a: Note, b: Note, first: Limb, c: Note, second: Limb) {
-  require can_follow(body, a, first, b, first) and can_follow(body, b, first, c, second)
-  claim can_follow(body, a, first, c, second)
 }

@@ -252,7 +252,6 @@ fn with_marked_saved(
   loop {
     invariant all_keep_rules(tower, notes, best) and all_keep_rules(tower, notes, bare)
     invariant bare == alone or marked_flagged(notes, bare) < marked_flagged(notes, alone)
-    invariant best == found or marked_flagged(notes, best) < marked_flagged(notes, found)
 
     if marked_left_out(notes, bare) < marked_left_out(notes, best) {
       searched = priced(prices, tower, notes, searcher.limbs_for(notes, marked_played(notes, bare)))
