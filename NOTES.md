@@ -23,6 +23,7 @@ None.
 - Each phrase keeps the old split unless the search does strictly better there.
 - A phrase ends at a silence that's long enough for every limb to get anywhere: a second, or the time for a limb to cross its keyboard if that's longer. She has no phrase mark of her own.
 - The old split is unplayable at a note if its limb has no key for it or can't get there. Such a note adds no effort, and doesn't move the limb.
+- If her module allows a stroke beyond her reach or speed, or prices the whole piece differently from its phrases, no assignment is printed, rather than one that may be wrong.
 - The notes of a chord are listed and priced from low to high.
 - A note's time is its exact time since the start of bar 0, rounded down to a millisecond, however many changes of tempo and meter come before it.
 - A fist strikes one baton at a time, and a note has no length.

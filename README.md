@@ -29,7 +29,7 @@ That prints [examples/air.out](examples/air.out). With no file, it reads standar
     Too demanding:
       bar 1: 1 unplayable note
 
-`old` is the old split's limb, with `!` where she couldn't play that. The exit code is 0 even if notes are unplayable. It's 1 if her module fails, 2 for a mistake in the arguments or the arrangement, and 3 if the output can't be written.
+`old` is the old split's limb, with `!` where she couldn't play that. The exit code is 0 even if notes are unplayable. It's 1 if her module fails or contradicts itself, 2 for a mistake in the arguments or the arrangement, and 3 if the output can't be written.
 
 ## An arrangement
 A line of notes has a bar, a beat and one or more pitches, as in `12 2.5 C3 F#4 Bb5:RH`. A beat is written `2`, `2.5` or `2+1/3`, and C4 is middle C. She marks a note with `:LH`, `:RH`, `:LF` or `:RF`. Lines may come in any order, and a word that starts with `#` begins a comment. Any other line is a setting:
@@ -46,17 +46,32 @@ A line of notes has a bar, a beat and one or more pitches, as in `12 2.5 C3 F#4 
 | `limit 300` | The effort a second that she can keep up for a bar | 400 |
 
 ## What's proved
-These hold of the assignment that's made from the notes as they were read, whatever the search and her module answer:
+When the command succeeds, what it printed is the report on the assignment that it made for the arrangement that it read. These hold of that assignment and the notes as they were read, whatever the search and her module answer:
 - Every note comes back unchanged, with one limb or flagged as unplayable.
 - A foot is only given a bell that has a pedal, and no limb is given a bell that the tower lacks.
 - A marked note is never given to another limb.
-- If the old split plays every note of the piece, so does the new assignment, with no more effort.
+- The old split is the one that her module gave for these notes, at the prices that it gave for this tower and these measurements. It's unplayable at a note only if the limb has no key for it, goes against her marking, or gets no price.
+- If the old split plays every note of a phrase, so does the new assignment, with no more effort, whatever happens in other phrases. The same goes for the whole piece.
+- Each phrase keeps the old split, unless it gets fewer marked notes flagged, or failing that fewer notes, or failing that less effort.
+- Where a phrase has unmarked notes and flags a marked one, the command has also assigned that phrase's marked notes by themselves, and the final assignment flags no more of them than that did.
+- The list of demanding bars has each bar with an unplayable note or more effort a second than her limit, once and with the right figures, and no other bar. Finding a bar's tempo and meter is only tested.
+
+The proofs stop at the reading of the text, the wording of the report, and her module, which also says how long a rest must be to end a phrase. They don't show that the command succeeds, or that the search ever improves on the old split.
+
+## What's checked on every run
+These depend on her module, so the command checks them, and prints no assignment if one fails. It's proved that no assignment gets past them unchecked.
+- No limb has two bells at once, or too little time for its stroke and the way between two keys. No two hands or feet strike further apart than her reach, plus what one could have moved in between. The check uses her measurements and her module's key positions, but none of its prices, and is proved to pass just when that's true of every two notes.
+- The new assignment's efforts are those that her module gives when it prices the whole piece at once.
+- Each time her module splits or prices a list of notes, it gives one answer for each.
 
 ## What's only tested
-- Reading the arrangement, and printing the notes, the scores and the demanding bars.
+The generated pieces vary the tower, her measurements, the pitches, and the tempo and meter from bar to bar.
+- Reading the arrangement, and writing the notes, the scores and the demanding bars as text.
 - That a note's time is exact until it's rounded down to a millisecond, through any changes of tempo and meter, so that repeating a setting changes nothing.
-- Her module, and that its split and prices are the ones used. So it's only tested that no limb has two bells at once, or goes beyond her reach or speed.
-- That a marked note never gives way to unmarked ones: no more marked notes are flagged than with the unmarked notes taken out, and leaving those out wouldn't make room for one that's flagged. Where a phrase flags a marked note, the command assigns its marked notes alone, and searches again if that saves any. That last step is proved to flag no more than the assignment that it's given, but the rule as a whole is only tested.
+- Her module, the Python that passes calls to it, and that its answers pass the checks above.
+- That her feet never cross, and her hands cross by no more than a quarter of her reach, beyond what the other could have moved since its note.
+- That no more marked notes are flagged than in a second run with the unmarked notes taken out of the piece. The proof above covers one run, so it leaves out that the second would assign each phrase's marked notes in the same way. It's also only tested that leaving out the unmarked notes wouldn't make room for a marked one that's flagged.
 - That the search finds a good answer. On generated phrases of up to five notes, it matches the best of all assignments. It follows the best 1,000 positions from note to note, so in a thick, fast passage it can miss the very best, or flag a note that could have been saved.
 
-Each time her module splits or prices a list of notes, the number of answers is checked. A piece of 3,000 notes takes 2 or 3 seconds, and one of 50,000 about 20 seconds and 170 MB. If it's far too thick and fast to play, and has to be searched again, 50,000 notes can take a minute and 270 MB.
+## Time and memory
+A piece of 3,000 notes takes 2 or 3 seconds, and one of 50,000 about 20 seconds and 170 MB. If it's far too thick and fast to play, and has to be searched again, 50,000 notes can take a minute and 270 MB.

@@ -60,11 +60,13 @@ pub fn make(piece: Arrangement, width: Width = search.usual_width) -> Plan {
     every i in 0..piece.notes.size { keeps_rules(piece.tower, piece.notes[i], result.chosen[i]) }
   }
 
+  // Both sides are her module's answers about the whole piece.
   claim if succeeds { has_old_split(result, piece.tower, piece.notes) }
   claim if succeeds {
     is_priced(piece.tower, piece.notes, result.chosen.map(stroke => stroke?.limb), result.chosen)
   }
 
+  // She's no worse off, in the piece or in any phrase. Her module says how long a rest is.
   claim if succeeds { is_no_harder(result.chosen, result.split) }
   claim if succeeds {
     any Prices.rest_ms(_) returned rest_ms {
@@ -73,6 +75,7 @@ pub fn make(piece: Arrangement, width: Width = search.usual_width) -> Plan {
     }
   }
 
+  // It's all within her reach and speed.
   claim if succeeds {
     any OldModule.body() returned usual {
       body.is_possible(body.adjusted(usual, piece.hands, piece.feet), piece.notes, result.chosen)
