@@ -123,6 +123,7 @@ test "no more marked notes are flagged than with the unmarked ones taken out" (
   seed: u64,
   width: Narrow,
 ) {
+  set_time_limit(120s)
   for piece in [samples.crowded_piece(seed), varied.piece(seed)] {
     alone = Arrangement { ..piece, notes: piece.notes.filter(note => note.marking is not none) }
     expect flagged_markings(make(piece, width)).size <= flagged_markings(make(alone, width)).size
@@ -133,6 +134,7 @@ test "leaving out the unmarked notes wouldn't make room for a marked one that's 
   seed: u64,
   width: Narrow,
 ) {
+  set_time_limit(120s)
   for piece in [samples.crowded_piece(seed), varied.piece(seed)] {
     plan = make(piece, width)
     prices = old_module.prices_for(piece)

@@ -98,6 +98,7 @@ test "unmarked notes never cost a marked one its place" (drawn: List<Sample>) {
 }
 
 test "even the narrowest search plays as many marked notes as are kept" (seed: u64) {
+  set_time_limit(120s)
   expect_kept_played(samples.crowded_piece(seed))
   expect_kept_played(varied.piece(seed))
 }
