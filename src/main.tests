@@ -136,3 +136,21 @@ test "unmarked notes in a thick, fast passage don't cost a marked one" with scen
     expect run_command("", input: passage).stdout.contains("new assignment     282          10")
   })
 }
+
+test "two markings that clash cost one of those notes, and no other" with scenarios {
+  passage = """
+    tempo 120
+    0 4.75 D#5
+    1 1.25 D#3 G3 C5
+    1 1.5 G5
+    1 2 D3
+    1 2.25 F6
+    1 2.5 F#3 F4
+    1 2.75 F3:RH
+    1 3.5 C6:RH
+    """
+  with_tool(() => {
+    expect rows(passage).filter(row => row.contains("UNPLAYABLE"))
+      == ["1 2.75 F3 - - RH! marked RH, UNPLAYABLE: clashes with another marking"]
+  })
+}
