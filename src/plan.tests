@@ -151,3 +151,21 @@ test "leaving out the unmarked notes wouldn't make room for a marked one that's 
     }
   }
 }
+
+// Her module is asked about each limb for each flagged note, with all the other limbs as they are.
+test "no limb is free for a note that's flagged" (seed: u64, width: Narrow) {
+  set_time_limit(120s)
+  for piece in [samples.crowded_piece(seed), varied.piece(seed)] {
+    plan = make(piece, width)
+    prices = old_module.prices_for(piece)
+    for index, stroke in plan.chosen {
+      if stroke is not none { continue }
+      for limb in Limb.all {
+        var limbs = plan.chosen.map(each => each?.limb)
+        limbs[index] = limb
+        expect unplayable(priced(prices, piece.tower, piece.notes, limbs))
+          >= unplayable(plan.chosen)
+      }
+    }
+  }
+}

@@ -53,3 +53,22 @@ pub fn crowded_piece(seed: u64) -> Arrangement {
     is_plain: rng.below(2) == 0,
   }))
 }
+
+// Twelve notes within two beats or so, and then two quick ones that are marked for the same limb,
+// which often clash.
+pub fn clashing_piece(seed: u64) -> Arrangement {
+  var rng = random.new(seed), text = "tempo 120\n", sixteenth = 0, struck = Set<(Int, Text)>()
+  limb = Limb.all[rng.below(4)]
+  while struck.size < 14 {
+    is_marked = struck.size >= 12
+    sixteenth += if is_marked { 1 } else { rng.below(2) }
+    octaves = if is_marked and limb.is_foot { 1 } else { 3 }
+    name = "{Char("CDEFGAB"[rng.below(7)])}{3 + rng.below(octaves)}"
+    if struck.has((sixteenth, name)) { continue }
+    struck.add((sixteenth, name))
+    text.add("{sixteenth / 16} {sixteenth / 4 % 4 + 1}+{sixteenth % 4}/4 {name}")
+    text.add(if is_marked { ":{limb.label}\n" } else { "\n" })
+  }
+
+  arrangement.read(text)
+}

@@ -124,3 +124,14 @@ test "a kept note may give way to a marked one that clashes with it, if that sav
   var searcher = Searcher(prices, piece.tower)
   expect searcher.limbs_for(piece.notes, kept: Set.of<Size>([2])) == searched(piece)
 }
+
+// Fourteen notes have fewer positions than the widest search follows, so it finds the best answer.
+// The usual width can't promise that of every passage, so these are always the same ones.
+test "a short passage whose markings clash loses no more notes than it has to" {
+  set_time_limit(300s)
+  piece = samples.clashing_piece(u64(each(0..100)))
+  prices = old_module.prices_for(piece)
+  (marked, missed, _) = score(piece, prices, searched(piece))
+  (best_marked, best_missed, _) = score(piece, prices, searched(piece, width: 65_536))
+  expect (marked, missed) == (best_marked, best_missed)
+}
