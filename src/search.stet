@@ -80,7 +80,7 @@ pub fn Searcher.safe_markings(edit self, notes: [Note], kept: Set<Size>) -> List
   })
 }
 
-// The best ways through the notes up to and including `index`, easiest first.
+// The best ways through the notes up to and including `index`. The first has the best outlook.
 fn Searcher.extended(
   edit self,
   ways: [Way],
@@ -124,8 +124,7 @@ fn Searcher.extended(
     keep_if_best(edit best, left_out)
   }
 
-  var extended = best.values()
-  extended.sort_by(way => way.outlook(notes))
+  var extended = ranked(best.values(), notes)
 
   // A safe way always leads on to another, so it's enough to save half the room for them.
   var risky = 0
@@ -136,6 +135,20 @@ fn Searcher.extended(
 
   extended.truncate(@width)
   extended
+}
+
+// The ways that seem to lose the fewest marked notes may yet lose another, where two markings
+// clash, so they don't get all the room. For every four of them, one is followed of those that lose
+// the next fewest, and so on.
+fn ranked(take ways: List<Way>, notes: [Note]) -> List<Way> {
+  ways.sort_by(way => way.outlook(notes))
+  var queue = List<(Int, Way)>()
+  for tier, alike in ways.chunks_by(way => way.outlook(notes).marked_left_out) {
+    for place, way in alike { queue.push(((place + 1) * (tier + 1).pow(2), way)) }
+  }
+
+  queue.sort_by_int(((turn, _)) => turn)
+  queue.map(((_, way)) => way)
 }
 
 // Counts a spoiled note as left out already. Otherwise, by the time that it came, the ways that had
