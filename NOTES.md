@@ -12,6 +12,7 @@ None.
 6. Both scores are in my old module's prices.
 7. Every bar that's still too demanding is listed, and no other.
 8. A setting that only repeats the tempo or meter in force changes nothing in the answer.
+9. No note is flagged if a limb is free to play it, with every other note played as it's printed.
 
 ## Other rules
 - A marking that can't be played, such as a foot on a bell with no pedal or one fist on two bells at once, stays on its note, which is flagged as unplayable.

@@ -71,7 +71,8 @@ The generated pieces vary the tower, her measurements, the pitches, and the temp
 - Her module, the Python that passes calls to it, and that its answers pass the checks above.
 - That her feet never cross, and her hands cross by no more than a quarter of her reach, beyond what the other could have moved since its note.
 - That no more marked notes are flagged than in a second run with the unmarked notes taken out of the piece. The proof above covers one run, so it leaves out that the second would assign each phrase's marked notes in the same way. It's also only tested that leaving out the unmarked notes wouldn't make room for a marked one that's flagged.
-- That the search finds a good answer. On generated phrases of up to five notes, it matches the best of all assignments. It follows the best 1,000 positions from note to note, so in a thick, fast passage it can miss the very best, or flag a note that could have been saved.
+- That no note is flagged while a limb is free for it, with every other note played as it's printed.
+- That the search finds a good answer. On generated phrases of up to five notes, it matches the best of all assignments, and on a hundred passages of fourteen notes, many with markings that clash, it flags no more than it has to. It follows 1,000 positions from note to note, so in a thick, fast passage it can miss the least effort, or flag a note that could have been saved by changing the limbs of others.
 
 ## Time and memory
 A piece of 3,000 notes takes 2 or 3 seconds, and one of 50,000 about 20 seconds and 170 MB. If it's far too thick and fast to play, and has to be searched again, 50,000 notes can take a minute and 270 MB.

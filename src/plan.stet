@@ -176,11 +176,31 @@ fn assign_phrase(
 
   // An unmarked note can only be to blame if there is one, and a marked note is flagged.
   if marked_left_out(notes, best) == 0 or notes.all(note => note.marking is not none) {
-    return best
+    return with_free_limbs_used(edit searcher, prices, tower, notes, best)
   }
 
   alone = marked_alone(edit searcher, prices, tower, notes)
-  with_marked_saved(edit searcher, prices, tower, notes, best, alone)
+  saved = with_marked_saved(edit searcher, prices, tower, notes, best, alone)
+  with_free_limbs_used(edit searcher, prices, tower, notes, saved)
+}
+
+// Whatever the search has missed, no note stays flagged while a limb is free for it.
+fn with_free_limbs_used(
+  edit searcher: Searcher,
+  prices: Prices,
+  tower: Tower,
+  notes: [Note],
+  found: [Stroke?],
+) -> List<Stroke?> {
+  proved require all_keep_rules(tower, notes, found)
+  claim if succeeds {
+    all_keep_rules(tower, notes, result) and improves(notes, result, found)
+  }
+
+  if unplayable(found) == 0 { return found }
+  limbs = searcher.filled_in(notes, found.map(stroke => stroke?.limb))
+  filled = priced(prices, tower, notes, limbs)
+  if is_better(notes, filled, found) { filled } else { found }
 }
 
 // Leaves out the unmarked notes, and assigns the rest as if they were the whole piece.

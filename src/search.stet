@@ -80,6 +80,48 @@ pub fn Searcher.safe_markings(edit self, notes: [Note], kept: Set<Size>) -> List
   })
 }
 
+// Keeps the limbs that are given, and gives each other note the easiest limb that's free, if any
+// is.
+pub fn Searcher.filled_in(edit self, notes: [Note], given: [Limb?]) -> List<Limb?> {
+  var next: [Size?; 4] = [none; 4], ahead = List.filled(notes.size, next)
+  for index, limb in reverse given {
+    ahead[index] = next
+    if limb is some(it) { next[Int(it)] = index }
+  }
+
+  var limbs = List<Limb?>(), latest: [Size?; 4] = [none; 4]
+  for index, note in notes {
+    limb = given[index] else @easiest_free(note, notes, latest, ahead[index])
+    if limb is some(it) { latest[Int(it)] = index }
+    limbs.push(limb)
+  }
+
+  limbs
+}
+
+// `latest` and `next` have the index of each limb's note before this one, and after it.
+fn Searcher.easiest_free(
+  edit self,
+  note: Note,
+  notes: [Note],
+  latest: [Size?; 4],
+  next: [Size?; 4],
+) -> Limb? {
+  var links = [free; 4], efforts = List<(Limb, Int)>()
+  for limb in Limb.all {
+    if latest[Int(limb)] is some(at) { links[Int(limb)] = @link(limb, notes[at], note) }
+  }
+
+  for limb in Limb.all {
+    if not @tower.allows(limb, note) or @spoiled(limb, note, notes, next) is not none { continue }
+    move = links[Int(limb)].move else continue
+    stance = links[Int(limb.partner)].stance else continue
+    efforts.push((limb, Int(@prices.strike(limb, note.pitch)) + move + stance))
+  }
+
+  efforts.min_by(((_, effort)) => effort)?.0
+}
+
 // The best ways through the notes up to and including `index`. The first has the best outlook.
 fn Searcher.extended(
   edit self,

@@ -135,3 +135,11 @@ test "a short passage whose markings clash loses no more notes than it has to" {
   (best_marked, best_missed, _) = score(piece, prices, searched(piece, width: 65_536))
   expect (marked, missed) == (best_marked, best_missed)
 }
+
+test "a note that was left out gets the easiest limb that's free before and after it" {
+  piece = arrangement.read("1 1 C6\n2 1 C6\n2 1.1 C6\n3 1 A4 C5 C6")
+  prices = old_module.prices_for(piece)
+  var searcher = Searcher(prices, piece.tower)
+  limbs = searcher.filled_in(piece.notes, [none, none, :right_hand, none, none, :right_hand])
+  expect limbs.map(limb => limb?.label else "-").join(" ") == "RH LH RH LH - RH"
+}
