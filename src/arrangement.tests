@@ -131,3 +131,7 @@ test "every note and setting is read as it was written, in whatever order" (seed
     expect piece.timeline.tempo(bar) == pace.tempo and piece.timeline.meter(bar) == pace.meter
   }
 }
+
+test "a comment doesn't swallow the notes of a file whose lines end in CR" {
+  expect read("# An air\r1 1 C4  # softly\r1 2 D4\r").notes.map(note => note.name) == ["C4", "D4"]
+}
