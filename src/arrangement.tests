@@ -135,3 +135,27 @@ test "every note and setting is read as it was written, in whatever order" (seed
 test "a comment doesn't swallow the notes of a file whose lines end in CR" {
   expect read("# An air\r1 1 C4  # softly\r1 2 D4\r").notes.map(note => note.name) == ["C4", "D4"]
 }
+
+// All that Unicode says must end a line. Word processors put some of them in pasted text.
+table LineEnd         | written: Str {
+  lf                  | "\n"
+  cr_lf               | "\r\n"
+  cr                  | "\r"
+  vertical_tab        | "\u{b}"
+  form_feed           | "\u{c}"
+  next_line           | "\u{85}"
+  line_separator      | "\u{2028}"
+  paragraph_separator | "\u{2029}"
+}
+
+test "however its lines end, comments take nothing from a piece" (seed: u64, ends: [LineEnd; 3]) {
+  plain = varied.draw(seed).text
+  var text = ""
+  for index, line in plain.lines() {
+    text.add("{line}{if index % 2 == 0 { " # 1 1 C4 – très doux" } else { "" }}")
+    text.add(ends[index % 3].written)
+  }
+
+  expect read(text) == read(plain)
+  expect mistake(text + "1 1 H4").starts_with("{plain.lines().size + 1}: expected a pitch")
+}
