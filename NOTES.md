@@ -27,6 +27,7 @@ None.
 - If her module allows a stroke beyond her reach or speed, or prices the whole piece differently from its phrases, no assignment is printed, rather than one that may be wrong.
 - The notes of a chord are listed and priced from low to high.
 - A note's time is its exact time since the start of bar 0, rounded down to a millisecond, however many changes of tempo and meter come before it.
+- A line, and so a comment, ends at LF, CR, CR LF or any other line break in Unicode.
 - A fist strikes one baton at a time, and a note has no length.
 - One bell written twice at the same time is refused, and so is a setting that's given twice, unless it's the same tempo or meter from the same bar.
 - Tempo and meter change only at bar lines. A pickup goes on the last beats of bar 0.

@@ -42,7 +42,7 @@ const usual_limit = 400
 
 pub fn read(text: Str) -> Arrangement {
   var draft = Draft {}
-  for index, line in text.trim_prefix("\u{feff}").lines() {
+  for index, line in with_plain_line_ends(text).lines() {
     words = line.words().list()
 
     // A comment starts at a word, since C#4 has the same sign in it.
@@ -64,6 +64,15 @@ pub fn read(text: Str) -> Arrangement {
     feet: draft.feet,
     limit: draft.limit else usual_limit,
   }
+}
+
+// Any of these looks like the end of a line, so a comment mustn't run on past it.
+const line_ends: List<Text> = ["\r\n", "\r", "\u{b}", "\u{c}", "\u{85}", "\u{2028}", "\u{2029}"]
+
+fn with_plain_line_ends(text: Str) -> Text {
+  var plain: Text = text
+  for end in line_ends { plain = plain.replace(end, "\n") }
+  plain
 }
 
 fn Draft.add(edit self, line: Int, words: [Str]) {

@@ -54,7 +54,7 @@ test "damaged text is read, or refused at one of its lines" (at: u8, inserted: T
   split = Int(at) % sample.size
   text = sample[..split] + inserted + if cut { "" } else { sample[split..] }
   _ = read(text) catch e {
-    expect 1 <= e.line <= text.lines().size
+    expect 1 <= e.line <= with_plain_line_ends(text).lines().size
     return
   }
 }
