@@ -184,6 +184,10 @@ fn Searcher.extended(
 // the next fewest, and so on.
 fn ranked(take ways: List<Way>, notes: [Note]) -> List<Way> {
   ways.sort_by(way => way.outlook(notes))
+
+  // The sharing is for the sake of unmarked notes, so marked notes by themselves never pay for it.
+  if ways.all(way => way.cost.left_out == way.cost.marked_left_out) { return ways }
+
   var queue = List<(Int, Way)>()
   for tier, alike in ways.chunks_by(way => way.outlook(notes).marked_left_out) {
     for place, way in alike { queue.push(((place + 1) * (tier + 1).pow(2), way)) }

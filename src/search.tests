@@ -143,3 +143,36 @@ test "a note that was left out gets the easiest limb that's free before and afte
   limbs = searcher.filled_in(piece.notes, [none, none, :right_hand, none, none, :right_hand])
   expect limbs.map(limb => limb?.label else "-").join(" ") == "RH LH RH LH - RH"
 }
+
+test "where every note is marked, all the room goes to the ways that lose the fewest" {
+  passage = """
+    tempo 1000
+    bells A#1-A#5
+    pedals A#1-C3
+    hands reach 999999
+    hands speed 3434
+    hands stroke 203
+    feet reach 1
+    feet speed 1200
+    feet stroke 492
+    0 1+6/12 C2:RF E2:LF
+    0 1+11/12 A3:RH
+    1 1+7/12 C2:RF
+    1 1+10/12 A#1:LH
+    1 1+11/12 B2:LF G5:LH
+    1 2+2/12 E3:LH G3:RH
+    1 2+6/12 D2:RH
+    1 2+9/12 F4:RH
+    1 3+1/12 C3:RH A#5:LH
+    1 3+2/12 F2:LH F#3:LH
+    2 1+1/12 C3:LF G4:LH F#5:LH
+    2 1+4/12 A#1:LF G#2:LH
+    2 1+8/12 E4:RH
+    2 1+11/12 D3:RH A#3:RH
+    2 2+3/12 C3:RF
+    2 2+7/12 D2:LF
+    2 3+1/12 A#5:RH
+    2 4+9/12 D#2:RF
+    """
+  expect labels(passage).count("-") == labels(passage, width: 65_536).count("-")
+}
