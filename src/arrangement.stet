@@ -56,10 +56,10 @@ pub fn read(text: Str) -> Arrangement {
   Arrangement {
     notes: timed_notes(draft.entries, timeline),
     timeline,
-    tower: Tower {
+    tower: Tower(
       bells: draft.bells else usual_keys(usual_bells),
       pedals: draft.pedals else usual_keys(usual_pedals),
-    },
+    ),
     hands: draft.hands,
     feet: draft.feet,
     limit: draft.limit else usual_limit,

@@ -20,7 +20,7 @@ test "the usual tower has four octaves, without the lowest C sharp" {
 
 test "settings describe the tower and the player" {
   piece = read("bells Bb2 C3-D3\npedals\nhands reach 900\nfeet speed 7\nfeet stroke 8\nlimit 50")
-  expect piece.tower == Tower { bells: Set.of<Pitch>([46, 48, 49, 50]), pedals: Set() }
+  expect piece.tower.bells == Set.of<Pitch>([46, 48, 49, 50]) and piece.tower.pedals.is_empty()
   expect piece.hands == Ability { reach: 900 } and piece.feet == Ability { speed: 7, stroke: 8 }
   expect piece.limit == 50
 }

@@ -20,7 +20,19 @@ pub data Note {
   marking: Limb?,
 }
 
-pub data Tower { bells: Set<Pitch>, pedals: Set<Pitch> }
+pub type Tower { pub readonly bells: Set<Pitch>, pub readonly pedals: Set<Pitch> }
+  // A pedal exists only where the tower has its bell.
+  claim every pitch: Pitch {
+    if @pedals.has(pitch) { @bells.has(pitch) }
+  }
+
+pub fn Tower.new(take bells: Set<Pitch>, pedals: Set<Pitch>) -> Tower {
+  // No bell is added or lost, and each has a pedal just if it was given one.
+  claim result.bells == bells
+  claim every pitch in bells { result.pedals.has(pitch) == pedals.has(pitch) }
+
+  Tower { bells, pedals }
+}
 
 // Whether the limb has a baton or a pedal that sounds the pitch.
 pub fn Tower.has_key(self, limb: Limb, pitch: Pitch) -> Bool {

@@ -11,7 +11,7 @@ test "other names aren't pitches" {
 }
 
 test "a limb needs a key, and mustn't go against a marking" {
-  tower = Tower { bells: Set.of<Pitch>([48, 72]), pedals: Set.of<Pitch>([48, 49]) }
+  tower = Tower(bells: Set.of<Pitch>([48, 72]), pedals: Set.of<Pitch>([48, 49]))
   low = Note { bar: 1, beat: "1", name: "C3", pitch: 48, ms: 0, marking: none }
   expect allowed(tower, low) == "LH RH LF RF"
   expect allowed(tower, Note { ..low, marking: :right_foot }) == "RF"

@@ -23,6 +23,24 @@ test "a phrase ends only at a full rest" {
   expect phrase_end(notes, 0, 1000) == 2 and phrase_end(notes, 2, 1000) == 4
 }
 
+// The time for a stroke and for the way from the lowest key to the highest, if there are any.
+fn crossing_ms(keys: Set<Int>, half_key_mm: Int, pair: Measures) -> Int {
+  // There's no sharp between E and F, or between B and C.
+  places = keys.map(pitch => pitch + 2 * (pitch / 12) + if pitch % 12 >= 5 { 1 } else { 0 })
+  (some(low), some(high)) = (places.min(), places.max()) else return 0
+  pair.stroke + (1000 * (high - low) * half_key_mm).ceil_div(pair.speed)
+}
+
+test "a rest is a second, or the time to cross the batons or the pedals that have bells" (
+  seed: u64,
+) {
+  drawn = varied.draw(seed)
+  hands_ms = crossing_ms(drawn.bells, 23, drawn.hands)
+  feet_ms = crossing_ms(drawn.pedals.filter(pitch => drawn.bells.has(pitch)), 43, drawn.feet)
+  expect old_module.prices_for(arrangement.read(drawn.text)).rest_ms()
+    == max(1000, max(hands_ms, feet_ms))
+}
+
 // At these widths, a short phrase overflows the search as a thick, fast one does at the usual
 // width.
 type Narrow = Int where 1 <= it <= 8

@@ -1,4 +1,5 @@
-import ./varied { Pace }
+import random
+import ./varied { Pace, key_line }
 
 fn report(source: Str) -> Text {
   piece = arrangement.read(source)
@@ -125,4 +126,28 @@ test "the bars that are listed are just those that the printed notes make too de
   expect parts[2].map(words => words.join(" "))
     == ["{if expected.is_empty() { "No bar is too demanding." } else { "Too demanding:" }}"]
       + expected
+}
+
+test "two ways of writing the same bells, with the same pedals among them, get one answer" (
+  seed: u64,
+) {
+  set_time_limit(120s)
+  drawn = varied.draw(seed, most_notes: 20)
+  var rng = random.new(seed)
+  bells = key_line(edit rng, "bells", drawn.bells)
+  pedals = drawn.pedals.filter(pitch => drawn.bells.has(pitch))
+  answer = printed_words(drawn.with_tower(bells, key_line(edit rng, "pedals", pedals)))
+  expect printed_words(drawn.text) == answer
+
+  // These pedals are below, within and above the tower's range, and are written before the bells.
+  var with_strays = copy pedals
+  for pitch in 12..=127 {
+    if not drawn.bells.has(pitch) and rng.below(4) == 0 { with_strays.add(pitch) }
+  }
+
+  expect printed_words(drawn.with_tower(key_line(edit rng, "pedals", with_strays), bells)) == answer
+
+  // The usual pedals are C3, and D3 to G4.
+  usual = key_line(edit rng, "pedals", drawn.bells.filter(pitch => pitch is 48 | 50..=67))
+  expect printed_words(drawn.with_tower(bells, "")) == printed_words(drawn.with_tower(bells, usual))
 }

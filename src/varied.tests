@@ -66,6 +66,20 @@ pub fn draw(seed: u64, most_notes: Int = 40) -> Drawn {
   Drawn { text: lines.join("\n"), bells, pedals, hands, feet, limit, paces, notes }
 }
 
+// The same piece, with these lines in place of its own for the bells and the pedals.
+pub fn Drawn.with_tower(self, first: Str, last: Str) -> Text {
+  others =
+    @text.lines().filter(line => not (line.starts_with("bells") or line.starts_with("pedals")))
+  "{first}\n{others.join("\n")}\n{last}"
+}
+
+// A setting such as `bells`, with its pitches in any order and spelling.
+pub fn key_line(edit rng: Rng, word: Str, pitches: Set<Int>) -> Text {
+  var names = pitches.map(pitch => name_of(edit rng, pitch))
+  rng.shuffle(edit names)
+  "{word} {names.join(" ")}"
+}
+
 fn pick(edit rng: Rng, choices: [Int]) -> Int { choices[rng.below(choices.size)] }
 
 fn between(edit rng: Rng, low: Int, high: Int) -> Int { low + rng.below(high - low + 1) }
