@@ -3,8 +3,7 @@
 ## Open questions
 1. Should staying within her limit come before the least effort? Today a phrase gets its least total effort, which can move work into one bar and make it too demanding, though no bar of the old split was. That bar is listed. Keeping every bar within the limit where possible would cost more effort in all, and a slower search.
 2. Should a pickup be judged by its own length? Today its effort is spread over all of bar 0, so a one-beat pickup in a bar of four is only listed at four times her limit. She can get it judged alone by writing bar 0 as a bar of one beat.
-3. Does a pedal with no bell count in the width of the pedalboard? Today it does, and that can lengthen the rest that frees her limbs, and so raise both scores. It happens if she gives `bells C4-C7` and leaves `pedals` as it is. The alternative is to drop such pedals.
-4. Is a quick search enough? In a thick, fast passage it can flag a note that other limbs for its neighbors would have saved. A search 65 times as wide saved more notes in 5 of 700 random passages, all far too thick to play, but can take that much longer.
+3. Is a quick search enough? In a thick, fast passage it can flag a note that other limbs for its neighbors would have saved. A search 65 times as wide saved more notes in 5 of 700 random passages, all far too thick to play, but can take that much longer.
 
 ## Rules that must always hold
 1. Every note of mine comes back once, with its pitch and its time, and has exactly one limb or is flagged as unplayable.
@@ -16,6 +15,7 @@
 7. Every bar that's still too demanding is listed, and no other.
 8. A setting that only repeats the tempo or meter in force changes nothing in the answer.
 9. No note is flagged if a limb is free to play it, with every other note played as it's printed.
+10. Two ways of writing the same bells, with the same pedals among them, give exactly the same answer.
 
 ## Other rules
 - A marking that can't be played, such as a foot on a bell with no pedal or one fist on two bells at once, stays on its note, which is flagged as unplayable.

@@ -39,16 +39,19 @@ A line of notes has a bar, a beat and one or more pitches, as in `12 2.5 C3 F#4 
 | `tempo 96`, `tempo 72 from 9` | Beats a minute, from the start or from a bar | 60 |
 | `beats 3`, `beats 2 from 9` | Beats in a bar | 4 |
 | `bells Bb2 C3-C7` | The tower's bells | `C3 D3-C7` |
-| `pedals C3-A4` | Those that have pedals. `pedals` alone means none | `C3 D3-G4` |
+| `pedals C3-A4` | Those that have pedals. `pedals` alone means none, and a pitch that isn't in `bells` is ignored | `C3 D3-G4` |
 | `hands reach 1100`, `feet reach 700` | How far apart the pair can strike, in mm | 1150, 800 |
 | `hands speed 1800`, `feet speed 1000` | Sideways speed, in mm a second | 2000, 1200 |
 | `hands stroke 150`, `feet stroke 300` | The quickest repeat by one limb, in ms | 140, 250 |
 | `limit 300` | The effort a second that she can keep up for a bar | 400 |
 
+A pedal exists only where the tower has its bell. That goes for the usual pedals as well as written ones, whichever line comes first, and nothing is printed about the others. So `bells C4-C7` by itself has the pedals C4-G4, and `bells C5-C7` has none. The pedalboard runs from the lowest to the highest pedal that has a bell, and the time to cross it counts toward the rest that ends a phrase, for both scores. A note that the tower lacks is flagged "no such bell", even if it's marked for a foot.
+
 ## What's proved
 When the command succeeds, what it printed is the report on the assignment that it made for the arrangement that it read. These hold of that assignment and the notes as they were read, whatever the search and her module answer:
 - Every note comes back unchanged, with one limb or flagged as unplayable.
 - A foot is only given a bell that has a pedal, and no limb is given a bell that the tower lacks.
+- Every pedal that her module is told of has a bell.
 - A marked note is never given to another limb.
 - The old split is the one that her module gave for these notes, at the prices that it gave for this tower and these measurements. It's unplayable at a note only if the limb has no key for it, goes against her marking, or gets no price.
 - If the old split plays every note of a phrase, so does the new assignment, with no more effort, whatever happens in other phrases. The same goes for the whole piece.
@@ -67,6 +70,7 @@ These depend on her module, so the command checks them, and prints no assignment
 ## What's only tested
 The generated pieces vary the tower, her measurements, the pitches, and the tempo and meter from bar to bar.
 - Reading the arrangement, and writing the notes, the scores and the demanding bars as text.
+- That two ways of writing the same bells, with the same pedals among them, get the same answer, and that a phrase ends at a rest of a second, or of the time to cross the batons or the pedals that have bells if that's longer.
 - That a note's time is exact until it's rounded down to a millisecond, through any changes of tempo and meter, so that repeating a setting changes nothing.
 - Her module, the Python that passes calls to it, and that its answers pass the checks above.
 - That her feet never cross, and her hands cross by no more than a quarter of her reach, beyond what the other could have moved since its note.

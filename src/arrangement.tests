@@ -125,7 +125,8 @@ test "every note and setting is read as it was written, in whatever order" (seed
   expect piece.notes.map(it => (Int(it.bar), it.beat, it.name, Int(it.pitch), it.marking))
     == drawn.notes.map(it => (it.bar, it.beat, it.name, it.pitch, it.marking))
   expect Set.of(piece.tower.bells.map(pitch => Int(pitch))) == drawn.bells
-  expect Set.of(piece.tower.pedals.map(pitch => Int(pitch))) == drawn.pedals
+  expect Set.of(piece.tower.pedals.map(pitch => Int(pitch)))
+    == drawn.pedals.filter(pitch => drawn.bells.has(pitch))
   expect piece.limit == drawn.limit
   for bar, pace in drawn.paces {
     expect piece.timeline.tempo(bar) == pace.tempo and piece.timeline.meter(bar) == pace.meter

@@ -26,12 +26,13 @@ pub type Tower { pub readonly bells: Set<Pitch>, pub readonly pedals: Set<Pitch>
     if @pedals.has(pitch) { @bells.has(pitch) }
   }
 
+// Ignores the pedals that have no bell.
 pub fn Tower.new(take bells: Set<Pitch>, pedals: Set<Pitch>) -> Tower {
   // No bell is added or lost, and each has a pedal just if it was given one.
   claim result.bells == bells
   claim every pitch in bells { result.pedals.has(pitch) == pedals.has(pitch) }
 
-  Tower { bells, pedals }
+  Tower { pedals: pedals.intersection(bells), bells }
 }
 
 // Whether the limb has a baton or a pedal that sounds the pitch.
