@@ -1,9 +1,7 @@
 # Notes
 
 ## Open questions
-1. Should staying within her limit come before the least effort? Today a phrase gets its least total effort, which can move work into one bar and make it too demanding, though no bar of the old split was. That bar is listed. Keeping every bar within the limit where possible would cost more effort in all, and a slower search.
-2. Should a pickup be judged by its own length? Today its effort is spread over all of bar 0, so a one-beat pickup in a bar of four is only listed at four times her limit. She can get it judged alone by writing bar 0 as a bar of one beat.
-3. Is a quick search enough? In a thick, fast passage it can flag a note that other limbs for its neighbors would have saved. A search 65 times as wide saved more notes in 5 of 700 random passages, all far too thick to play, but can take that much longer.
+None.
 
 ## Rules that must always hold
 1. Every note of mine comes back once, with its pitch and its time, and has exactly one limb or is flagged as unplayable.
@@ -22,6 +20,8 @@
 - The old split follows her markings.
 - A bar is too demanding if it has an unplayable note, or more effort per second than her limit.
 - The best assignment leaves out the fewest marked notes, then the fewest notes, and then takes the least effort. So where the old split is unplayable, the new one may score higher, or flag several unmarked notes to save a marked one.
+- The least effort in a phrase comes before her limit. A bar that goes over the limit is listed, even if it wasn't over with the old split.
+- The quick search is enough, with the limit that README.md gives: in a thick, fast passage it can miss the least effort, or flag a note that other limbs for its neighbors would have saved.
 - Where marked notes clash and either could go, the rest of that order decides, so it needn't be the one that goes when the unmarked notes are taken out.
 - The search doesn't know the tune from the accompaniment. To keep a note from being the one that's left out, she marks it.
 - Each phrase keeps the old split unless the search does strictly better there.
@@ -33,5 +33,6 @@
 - A line, and so a comment, ends at LF, CR, CR LF or any other line break in Unicode.
 - A fist strikes one baton at a time, and a note has no length.
 - One bell written twice at the same time is refused, and so is a setting that's given twice, unless it's the same tempo or meter from the same bar.
-- Tempo and meter change only at bar lines. A pickup goes on the last beats of bar 0.
+- Tempo and meter change only at bar lines.
+- A pickup goes on the last beats of bar 0, and is judged over the whole of that bar, like any bar that begins with rests. To have it judged alone, she gives bar 0 fewer beats.
 - Pitches run from C0 to G9, tempos to 9,999, beats in a bar to 999, and bars and measurements to 999,999. A beat has at most nine decimals.

@@ -47,6 +47,13 @@ A line of notes has a bar, a beat and one or more pitches, as in `12 2.5 C3 F#4 
 
 A pedal exists only where the tower has its bell. That goes for the usual pedals as well as written ones, whichever line comes first, and nothing is printed about the others. So `bells C4-C7` by itself has the pedals C4-G4, and `bells C5-C7` has none. The pedalboard runs from the lowest to the highest pedal that has a bell, and the time to cross it counts toward the rest that ends a phrase, for both scores. A note that the tower lacks is flagged "no such bell", even if it's marked for a foot.
 
+A pickup goes on the last beats of bar 0, as in `0 4 G4`. Its effort is judged against her limit over the whole of bar 0, like that of any bar that begins with rests. To have it judged alone, give bar 0 just the pickup's beats, and count them from 1:
+
+    beats 1
+    beats 4 from 1
+    0 1 G4
+    1 1 C5
+
 ## What's proved
 When the command succeeds, what it printed is the report on the assignment that it made for the arrangement that it read. These hold of that assignment and the notes as they were read, whatever the search and her module answer:
 - Every note comes back unchanged, with one limb or flagged as unplayable.

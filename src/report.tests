@@ -62,6 +62,20 @@ test "a bar is too demanding only above her limit, at its own tempo and meter" {
 expect last_part("limit 2\n0 4 C6 C8")
   == "Too demanding:\n  bar 0: 1 unplayable note, and effort of 3 a second, over her limit of 2\n"
 
+test "a pickup is judged over the whole of bar 0, or alone if that bar has just its beats" {
+  expect last_part("limit 5\n0 4 G4\n1 1 C5") == "No bar is too demanding.\n"
+  expect last_part("limit 5\nbeats 1\nbeats 4 from 1\n0 1 G4\n1 1 C5")
+    == "Too demanding:\n  bar 0: effort of 10 a second, over her limit of 5\n"
+}
+
+// The old split gives both notes to the right fist, for 10 and 33. Two fists take 12 and 10.
+test "the least effort comes before her limit, and a bar that it puts over the limit is listed" {
+  settings = "limit 20\ntempo 120\nbeats 1\nbeats 4 from 2"
+  expect last_part("{settings}\n1 1 E5:RH\n2 1 A5:RH") == "No bar is too demanding.\n"
+  expect last_part("{settings}\n1 1 E5\n2 1 A5")
+    == "Too demanding:\n  bar 1: effort of 24 a second, over her limit of 20\n"
+}
+
 test "a bar that only the old split couldn't play isn't listed" {
   expect last_part("1 1 C5 E5") == "No bar is too demanding.\n"
 }
