@@ -1,6 +1,7 @@
 // Reads an arrangement: its notes, and the settings for the tower and the player. README.md
 // describes the format.
-import ./music { Limb, Note, Pitch, Tower }
+import ./chords
+import ./music { Cue, Limb, Note, Pitch, Tower }
 import ./timing { Bar, Meter, Offset, Tempo, Timeline }
 
 pub type Amount = Int where 1 <= it <= 999_999
@@ -25,10 +26,14 @@ data Problem { message: Text }
 // A note as it's written. Its time has to wait until every tempo and meter has been read.
 data Entry { line: Int, note: Note, offset: Offset }
 
+// A `tune` setting, as the cue that it gives each pitch.
+data Tune { cues: [Cue?; 128] = [none; 128] }
+
 type Draft {
   entries: List<Entry> = [],
   tempos: Map<Bar, Tempo> = Map(),
   meters: Map<Bar, Meter> = Map(),
+  tunes: Map<Bar, Tune> = Map(),
   bells: Set<Pitch>? = none,
   pedals: Set<Pitch>? = none,
   hands: Ability = Ability {},
@@ -39,6 +44,7 @@ type Draft {
 const usual_bells = "C3 D3-C7"
 const usual_pedals = "C3 D3-G4"
 const usual_limit = 400
+const every_pitch = "C0-G9"
 
 pub fn read(text: Str) -> Arrangement {
   var draft = Draft {}
@@ -53,13 +59,15 @@ pub fn read(text: Str) -> Arrangement {
   }
 
   timeline = Timeline(draft.tempos, draft.meters)
+  tower = Tower(
+    bells: draft.bells else usual_keys(usual_bells),
+    pedals: draft.pedals else usual_keys(usual_pedals),
+  )
+
   Arrangement {
-    notes: timed_notes(draft.entries, timeline),
+    notes: chords.with_roles(tower, with_cues(timed_notes(draft.entries, timeline), draft.tunes)),
     timeline,
-    tower: Tower(
-      bells: draft.bells else usual_keys(usual_bells),
-      pedals: draft.pedals else usual_keys(usual_pedals),
-    ),
+    tower,
     hands: draft.hands,
     feet: draft.feet,
     limit: draft.limit else usual_limit,
@@ -92,6 +100,10 @@ fn Draft.add(edit self, line: Int, words: [Str]) {
         else fail Problem { message: "a bar has 1 to 999 beats" }
       change_from(edit @meters, words[2..], meter)
     }
+    ["tune", part, ..] => {
+      end = words[2..].find_where(word => word == "from") else words.size - 2
+      change_from(edit @tunes, words[2 + end..], read_tune(part, words[2..2 + end]))
+    }
     [bar, beat, _, ..] if bar[0].is_digit() => @add_notes(line, read_bar(bar), beat, words[2..])
     else => fail Problem { message: "expected a setting, or a bar, a beat and notes" }
   }
@@ -100,13 +112,15 @@ fn Draft.add(edit self, line: Int, words: [Str]) {
 fn Draft.add_notes(edit self, line: Int, bar: Bar, beat: Str, words: [Str]) {
   offset = timing.read_beat(beat) else fail expected("a beat such as 2, 2.5 or 2+1/3", beat)
   for word in words {
-    (name, label) = word.cut(':')
+    (written, label) = word.cut(':')
+    name = written.strip_suffix("*") else written
+    cue: Cue? = if name == written { none } else { :star }
     var marking: Limb? = none
     if label is some(given) {
       marking = music.read_limb(given) else fail expected("LH, RH, LF or RF", given)
     }
 
-    note = Note { bar, beat, name, pitch: read_pitch(name), ms: 0, marking }
+    note = Note { bar, beat, name, pitch: read_pitch(name), ms: 0, marking, cue }
     @entries.push(Entry { line, note, offset })
   }
 }
@@ -155,6 +169,38 @@ fn timed_notes(entries: [Entry], timeline: Timeline) -> List<Note> {
   }
 
   notes.sorted_by(note => (note.ms, note.pitch))
+}
+
+// Gives each note that has no star the cue of the setting in force at its bar.
+fn with_cues(take notes: List<Note>, tunes: Map<Bar, Tune>) -> List<Note> {
+  bars = tunes.keys().sorted()
+  for edit note in notes {
+    from = bars[..bars.partition_point(bar => bar <= note.bar)].last() else continue
+    note.cue = note.cue else tunes[from].cues[note.pitch]
+  }
+
+  notes
+}
+
+// Settings that mean the same come out equal, however they're written.
+fn read_tune(part: Str, ranges: [Str]) -> Tune {
+  cue: Cue = match part {
+    "top" => :top
+    "bottom" => :bottom
+    "none" if ranges.is_empty() => return Tune {}
+    "none" => fail expected("'from' and a bar", ranges.join(" "))
+    else => fail expected("top, bottom or none", part)
+  }
+
+  pitches = if ranges.is_empty() { usual_keys(every_pitch) } else { read_keys(ranges) }
+  var tune = Tune {}
+
+  // The lowest of one pitch is also the highest.
+  for pitch in pitches {
+    tune.cues[pitch] = if pitches.size == 1 { :top } else { cue }
+  }
+
+  tune
 }
 
 // Reads pitches and ranges, such as "C3 D3-G4".

@@ -160,3 +160,32 @@ test "however its lines end, comments take nothing from a piece" (seed: u64, end
   expect read(text) == read(plain)
   expect mistake(text + "1 1 H4").starts_with("{plain.lines().size + 1}: expected a pitch")
 }
+
+expect mistake("tune") == "1: expected a setting, or a bar, a beat and notes"
+expect mistake("tune middle") == "1: expected top, bottom or none, but found 'middle'"
+expect mistake("tune from 2") == "1: expected top, bottom or none, but found 'from'"
+expect mistake("tune none C5") == "1: expected 'from' and a bar, but found 'C5'"
+expect mistake("tune top from") == "1: expected 'from' and a bar, but found 'from'"
+expect mistake("tune top from 2 C5") == "1: expected 'from' and a bar, but found 'from 2 C5'"
+expect mistake("tune top C7-C5") == "1: expected a range from low to high, but found 'C7-C5'"
+expect mistake("tune top C5*") == "1: expected a pitch such as C4, F#3 or Bb5, but found 'C5*'"
+expect mistake("1 1 D5:RH*") == "1: expected LH, RH, LF or RF, but found 'RH*'"
+
+test "a star goes once, straight after a pitch" {
+  expect mistake("1 1 {each("D5**", "*D5", "D5 *", "D*5", "*:RH")}")
+    .starts_with("1: expected a pitch")
+  expect mistake("1 1 D5* D5") == "1: D5 is already struck at that time"
+  expect read("1 1 D5* F5*:RH").notes.map(note => (note.name, note.marking?.label else "-"))
+    == [("D5", "-"), ("F5", "RH")]
+}
+
+test "two tunes from one bar are refused, unless they mean the same" {
+  for other in ["bottom C5-C6", "top", "top C5-B5", "none"] {
+    expect mistake("tune top C5-C6\ntune {other} from 0") == "2: that's already been set"
+  }
+
+  expect mistake("tune top C5-C6 from 2\ntune top Gb5-C6 C5-G5 from 2") == "accepted"
+  expect mistake("tune bottom\ntune bottom C0-G9") == "accepted"
+  expect mistake("tune top C5\ntune bottom C5") == "accepted"
+  expect mistake("tune none\ntune none from 0") == "accepted"
+}

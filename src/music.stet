@@ -11,6 +11,12 @@ pub table Limb | label: Str | is_foot: Bool | partner: Limb {
   right_foot   | "RF"       | true          | :left_foot
 }
 
+// What may put a note in the tune: its star, or a `tune` setting that considers its pitch.
+pub type Cue = star | top | bottom
+
+// What a note is to its chord. A double and a harmony note are both accompaniment.
+pub type Role = tune | double | harmony
+
 pub data Note {
   bar: Bar,
   beat: Text,  // as she wrote it
@@ -18,6 +24,8 @@ pub data Note {
   pitch: Pitch,
   ms: Size,  // since the start of bar 0
   marking: Limb?,
+  cue: Cue? = none,
+  role: Role = :harmony,
 }
 
 pub type Tower { pub readonly bells: Set<Pitch>, pub readonly pedals: Set<Pitch> }

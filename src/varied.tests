@@ -84,7 +84,7 @@ fn pick(edit rng: Rng, choices: [Int]) -> Int { choices[rng.below(choices.size)]
 
 fn between(edit rng: Rng, low: Int, high: Int) -> Int { low + rng.below(high - low + 1) }
 
-fn name_of(edit rng: Rng, pitch: Int) -> Text {
+pub fn name_of(edit rng: Rng, pitch: Int) -> Text {
   names = if rng.below(2) == 0 {
     "C C# D D# E F F# G G# A A# B"
   } else {
