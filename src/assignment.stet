@@ -71,3 +71,14 @@ fn stroke(limb: Limb?, effort: Effort?) -> Stroke? { Stroke { limb: try limb, ef
 pub fn effort(strokes: [Stroke?]) -> Int { strokes.sum(each => Int(each?.effort else 0)) }
 
 pub fn unplayable(strokes: [Stroke?]) -> Int { strokes.count(each => each is none) }
+
+pub fn unplayable_in_tune(notes: [Note], strokes: [Stroke?]) -> Int {
+  require strokes.size == notes.size
+
+  var count = 0
+  for index, stroke in strokes {
+    if stroke is none and notes[index].role == :tune { count += 1 }
+  }
+
+  count
+}

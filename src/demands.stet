@@ -3,15 +3,21 @@ import ./arrangement { Arrangement }
 import ./plan { Plan }
 import ./timing { Bar }
 
-// What a bar asks of her: its unplayable notes, and its effort in points a second, rounded up.
-pub data Demand { bar: Bar, unplayable: Int, rate: Int }
+// What a bar asks of her: its unplayable notes, how many of those are in the tune, and its effort
+// in points a second, rounded up.
+pub data Demand { bar: Bar, unplayable: Int, in_tune: Int, rate: Int }
 
-data Load { unplayable: Int = 0, effort: Int = 0 }
+data Load { unplayable: Int = 0, in_tune: Int = 0, effort: Int = 0 }
 
 // How many of the bar's notes are flagged, among the first `end` of the piece.
 spec fn flagged_in(made: Plan, bar: Bar, end: Int) -> Int {
   range_list(0, min(end, min(made.notes.size, made.chosen.size)))
     .count(i => made.notes[i].bar == bar and made.chosen[i] is none)
+}
+
+spec fn tune_flagged_in(made: Plan, bar: Bar, end: Int) -> Int {
+  range_list(0, min(end, min(made.notes.size, made.chosen.size)))
+    .count(i => made.notes[i].bar == bar and made.notes[i].role == :tune and made.chosen[i] is none)
 }
 
 spec fn effort_in(made: Plan, bar: Bar, end: Int) -> Int {
@@ -31,6 +37,7 @@ spec fn is_too_demanding(piece: Arrangement, made: Plan, bar: Bar) -> Bool {
 
 spec fn is_right(piece: Arrangement, made: Plan, demand: Demand) -> Bool {
   demand.unplayable == flagged_in(made, demand.bar, made.notes.size)
+    and demand.in_tune == tune_flagged_in(made, demand.bar, made.notes.size)
     and is_over(piece, made, demand.bar, demand.rate - 1)
     and not is_over(piece, made, demand.bar, demand.rate)
 }
@@ -57,7 +64,7 @@ pub fn too_demanding(piece: Arrangement, made: Plan) -> List<Demand> {
     // Rounding up makes the whole number exceed her limit just when the exact rate does.
     rate = (load.effort * piece.timeline.tempo(bar)).ceil_div(60 * piece.timeline.meter(bar))
     if load.unplayable > 0 or rate > piece.limit {
-      demands.push(Demand { bar, unplayable: load.unplayable, rate })
+      demands.push(Demand { bar, unplayable: load.unplayable, in_tune: load.in_tune, rate })
     }
   }
 
@@ -75,7 +82,9 @@ pub proof fn unplayable_note_is_listed(piece: Arrangement, made: Plan, index: Si
 spec fn adds_up(bars: Map<Bar, Load>, made: Plan, end: Int) -> Bool {
   every bar: Bar {
     load = bars.get(bar) else Load {}
-    load.unplayable == flagged_in(made, bar, end) and load.effort == effort_in(made, bar, end)
+    load.unplayable == flagged_in(made, bar, end)
+      and load.in_tune == tune_flagged_in(made, bar, end)
+      and load.effort == effort_in(made, bar, end)
   }
 }
 
@@ -92,6 +101,7 @@ fn loads(made: Plan) -> Map<Bar, Load> {
       load.effort += stroke.effort
     } else {
       load.unplayable += 1
+      if note.role == :tune { load.in_tune += 1 }
     }
   }
 

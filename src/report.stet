@@ -1,7 +1,7 @@
 // Writes a plan out: the annotated notes, both scores and the bars that remain too demanding.
 import unicode
 import ./arrangement { Arrangement }
-import ./assignment { Stroke, effort, unplayable }
+import ./assignment { Stroke, effort, unplayable, unplayable_in_tune }
 import ./demands { Demand }
 import ./music { Limb, Note, Tower }
 import ./plan { Plan }
@@ -32,6 +32,8 @@ fn note_list(tower: Tower, made: Plan) -> Text {
 
 fn remarks(tower: Tower, note: Note, chosen: Limb?, split_limb: Limb) -> Text {
   var said = List<Text>()
+  if note.role == :tune { said.push("tune") }
+  if note.role == :double and chosen is none { said.push("double") }
   if note.marking is some(marked) { said.push("marked {marked.label}") }
   match chosen {
     none => said.push("UNPLAYABLE: {obstacle(tower, note)}")
@@ -57,8 +59,14 @@ fn obstacle(tower: Tower, note: Note) -> Str {
 
 fn scores(made: Plan) -> Text {
   header: List<Text> = ["", "effort", "unplayable"]
-  rows = [header, score("old split", made.split), score("new assignment", made.chosen)]
-  var lines = unicode.format_table(rows, [:left, :right, :right])
+  var rows = [header, score("old split", made.split), score("new assignment", made.chosen)]
+  if made.notes.any(note => note.role == :tune) {
+    rows[0].push("in the tune")
+    rows[1].push("{unplayable_in_tune(made.notes, made.split)}")
+    rows[2].push("{unplayable_in_tune(made.notes, made.chosen)}")
+  }
+
+  var lines = unicode.format_table(rows, [:left, :right, :right, :right])
   if unplayable(made.split) > 0 {
     lines.add("Unplayable notes add no effort, so playing more of them can raise the score.\n")
   }
@@ -82,7 +90,8 @@ fn demanding_bars(piece: Arrangement, made: Plan) -> Text {
 fn reasons(demand: Demand, limit: Int) -> List<Text> {
   var said = List<Text>()
   if demand.unplayable > 0 {
-    said.push(demand.unplayable.with_noun("unplayable note", "unplayable notes"))
+    in_tune = if demand.in_tune > 0 { " ({demand.in_tune} in the tune)" } else { "" }
+    said.push("{demand.unplayable.with_noun("unplayable note", "unplayable notes")}{in_tune}")
   }
 
   if demand.rate > limit {

@@ -1,4 +1,5 @@
 import random
+import ./tuned
 import ./varied { Pace, key_line }
 
 fn report(source: Str) -> Text {
@@ -164,4 +165,53 @@ test "two ways of writing the same bells, with the same pedals among them, get o
   // The usual pedals are C3, and D3 to G4.
   usual = key_line(edit rng, "pedals", drawn.bells.filter(pitch => pitch is 48 | 50..=67))
   expect printed_words(drawn.with_tower(bells, "")) == printed_words(drawn.with_tower(bells, usual))
+}
+
+test "the tune and the flagged doubles are named first in the remarks, and counted" {
+  expect report("limit 2\n1 1 C3 C4 C5*:RH C7:LF\n1 3 C#3 D7*\n2 1 C8") == """
+    bar  beat  note  limb  effort  old  remarks
+      1  1     C3    LF        22  LF
+      1  1     C4    RF        18  LH   pedal for baton
+      1  1     C5    RH        10  RH   tune, marked RH
+      1  1     C7    -          -  LF!  double, marked LF, UNPLAYABLE: no such pedal
+      1  3     C#3   -          -  LF!  UNPLAYABLE: no such bell
+      1  3     D7    -          -  RH!  tune, UNPLAYABLE: no such bell
+      2  1     C8    -          -  RH!  UNPLAYABLE: no such bell
+
+                    effort  unplayable  in the tune
+    old split           52           4            1
+    new assignment      50           4            1
+    Unplayable notes add no effort, so playing more of them can raise the score.
+
+    Too demanding:
+      bar 1: 3 unplayable notes (1 in the tune), and effort of 13 a second, over her limit of 2
+      bar 2: 1 unplayable note
+
+    """
+}
+
+test "what's printed about the tune and the doubles agrees with the notes" (seed: u64) {
+  for drawn in [tuned.draw(seed), tuned.thick(seed)] {
+    parts = printed_words(drawn.text())
+    var old_missed = 0, missed = Map<Int, Int>()
+    for index, note in drawn.notes {
+      row = parts[0][index + 1]
+      first_remark = (row.get(6) else "").trim_suffix(",")
+      expect row[2] == note.written.name
+      expect (first_remark == "tune") == note.is_tune
+      expect (first_remark == "double") == (note.is_double and row[3] == "-")
+      if note.is_tune and row[5].ends_with("!") { old_missed += 1 }
+      if note.is_tune and row[3] == "-" { missed.increment(note.written.bar) }
+    }
+
+    if drawn.notes.any(note => note.is_tune) {
+      expect parts[1][0].join(" ") == "effort unplayable in the tune"
+      expect parts[1][1][4] == "{old_missed}" and parts[1][2][4] == "{missed.values().sum()}"
+    } else {
+      expect parts == printed_words(drawn.text_without_tune())
+    }
+
+    expect parts[2].filter(line => line.has("in")).map(line => "{line[1]} {line[5]}")
+      == missed.map((bar, count) => "{bar}: ({count}")
+  }
 }
