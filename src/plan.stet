@@ -1,13 +1,15 @@
 // Assigns a whole piece. In each phrase, the search's answer stands only if her module prices it
 // better than the old split, so the promises here don't depend on how well the search does.
 import ./arrangement { Arrangement }
-import ./assignment { Stroke, effort, is_priced, keeps_rules, priced, unplayable }
+import ./assignment {
+  Stroke, effort, is_priced, keeps_rules, priced, unplayable, unplayable_in_tune,
+}
 import ./body
 import ./music { Limb, Note, Tower }
 import ./old_module { OldModule, Prices }
 import ./rules {
   all_keep_rules, beats, each_phrase_improves, flagged, improves, is_break, is_no_harder, is_phrase,
-  is_playable, marked_flagged,
+  is_playable, marked_flagged, undoubled_flagged,
 }
 import ./search { Cost, Searcher, Width }
 
@@ -321,7 +323,9 @@ fn is_better(notes: [Note], searched: [Stroke?], rival: [Stroke?]) -> Bool {
 fn cost(notes: [Note], strokes: [Stroke?]) -> Cost {
   Cost {
     marked_left_out: marked_left_out(notes, strokes),
+    tune_left_out: unplayable_in_tune(notes, strokes),
     left_out: unplayable(strokes),
+    undoubled_left_out: undoubled_left_out(notes, strokes),
     effort: effort(strokes),
   }
 }
@@ -334,6 +338,19 @@ fn marked_left_out(notes: [Note], strokes: [Stroke?]) -> Int {
   var count = 0
   for index, stroke in strokes {
     if stroke is none and notes[index].marking is not none { count += 1 }
+  }
+
+  count
+}
+
+fn undoubled_left_out(notes: [Note], strokes: [Stroke?]) -> Int {
+  require strokes.size == notes.size
+  claim result == undoubled_flagged(notes, strokes)
+  claim if is_playable(strokes) { result == 0 }
+
+  var count = 0
+  for index, stroke in strokes {
+    if stroke is none and notes[index].role != :double { count += 1 }
   }
 
   count

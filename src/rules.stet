@@ -21,15 +21,30 @@ pub spec fn marked_flagged(notes: [Note], strokes: [Stroke?]) -> Int {
     .count(i => notes[i].marking is not none and strokes[i] is none)
 }
 
+pub spec fn tune_flagged(notes: [Note], strokes: [Stroke?]) -> Int {
+  range_list(0, min(notes.size, strokes.size))
+    .count(i => notes[i].role == :tune and strokes[i] is none)
+}
+
+pub spec fn undoubled_flagged(notes: [Note], strokes: [Stroke?]) -> Int {
+  range_list(0, min(notes.size, strokes.size))
+    .count(i => notes[i].role != :double and strokes[i] is none)
+}
+
 pub spec fn is_no_harder(chosen: [Stroke?], split: [Stroke?]) -> Bool {
   if is_playable(split) { is_playable(chosen) and points(chosen) <= points(split) } else { true }
 }
 
-// It flags fewer marked notes, or failing that fewer notes, or failing that takes less effort.
+// It flags fewer marked notes, or failing that fewer tune notes, or fewer notes, or fewer that
+// aren't doubles, or failing all that takes less effort.
 pub spec fn beats(notes: [Note], strokes: [Stroke?], rival: [Stroke?]) -> Bool {
   (marked, rival_marked) = (marked_flagged(notes, strokes), marked_flagged(notes, rival))
   if marked != rival_marked { return marked < rival_marked }
+  (tune, rival_tune) = (tune_flagged(notes, strokes), tune_flagged(notes, rival))
+  if tune != rival_tune { return tune < rival_tune }
   if flagged(strokes) != flagged(rival) { return flagged(strokes) < flagged(rival) }
+  (single, rival_single) = (undoubled_flagged(notes, strokes), undoubled_flagged(notes, rival))
+  if single != rival_single { return single < rival_single }
   points(strokes) < points(rival)
 }
 

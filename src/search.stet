@@ -10,7 +10,14 @@ pub type Width = Int where 1 <= it <= 65_536
 pub const usual_width = 1000
 
 // Compared in this order, so no effort is saved by leaving a note out, and a marked note goes last.
-pub data Cost { marked_left_out: Int = 0, left_out: Int = 0, effort: Int = 0 }
+pub data Cost {
+  marked_left_out: Int = 0,
+  tune_left_out: Int = 0,
+  left_out: Int = 0,
+  undoubled_left_out: Int = 0,  // those that aren't doubles
+  effort: Int = 0,
+}
+
 pub Cost is Ordered
 
 pub fn Cost.with_note(self, note: Note, effort: Int?) -> Cost {
@@ -18,7 +25,9 @@ pub fn Cost.with_note(self, note: Note, effort: Int?) -> Cost {
   Cost {
     ..self,
     marked_left_out: @marked_left_out + (if note.marking is none { 0 } else { 1 }),
+    tune_left_out: @tune_left_out + (if note.role == :tune { 1 } else { 0 }),
     left_out: @left_out + 1,
+    undoubled_left_out: @undoubled_left_out + (if note.role == :double { 0 } else { 1 }),
   }
 }
 

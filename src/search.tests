@@ -2,6 +2,7 @@ import ./arrangement { Arrangement }
 import ./assignment
 import ./old_module
 import ./samples { Sample }
+import ./tuned
 import ./varied
 
 fn searched(piece: Arrangement, width: Width = usual_width) -> List<Limb?> {
@@ -43,15 +44,20 @@ test "a marked note that can't be played anyway doesn't hold a limb" {
   expect labels("1 1 E6 C7\n1 1.2 A4:LH E6:LH") == "LH RH - LH"
 }
 
-// Marked notes that are unplayable, all notes that are, and effort, as her module prices them.
-fn score(piece: Arrangement, prices: Prices, limbs: [Limb?]) -> (Int, Int, Int) {
+// The unplayable notes that are marked, that are in the tune, all of them, those that aren't
+// doubles, and the effort, as her module prices them.
+fn score(piece: Arrangement, prices: Prices, limbs: [Limb?]) -> (Int, Int, Int, Int, Int) {
   strokes = assignment.priced(prices, piece.tower, piece.notes, limbs)
-  var marked = 0
+  var marked = 0, tune = 0, doubles = 0
   for index, note in piece.notes {
-    if note.marking is not none and strokes[index] is none { marked += 1 }
+    if strokes[index] is not none { continue }
+    if note.marking is not none { marked += 1 }
+    if note.role == :tune { tune += 1 }
+    if note.role == :double { doubles += 1 }
   }
 
-  (marked, assignment.unplayable(strokes), assignment.effort(strokes))
+  missed = assignment.unplayable(strokes)
+  (marked, tune, missed, missed - doubles, assignment.effort(strokes))
 }
 
 fn expect_best_of_all(piece: Arrangement) {
@@ -74,6 +80,12 @@ test "no assignment of a short phrase is better than the search's" (drawn: [Samp
 test "no assignment of a short, varied piece is better than the search's" (seed: u64) {
   set_time_limit(300s)
   expect_best_of_all(varied.piece(seed, most_notes: 4))
+}
+
+test "no assignment of a short piece with a tune is better than the search's" (seed: u64) {
+  set_time_limit(300s)
+  expect_best_of_all(arrangement.read(tuned.draw(seed, most_notes: 4).text()))
+  expect_best_of_all(arrangement.read(tuned.thick(seed, most_notes: 5).text()))
 }
 
 fn expect_all_playable(piece: Arrangement) {
@@ -131,8 +143,8 @@ test "a short passage whose markings clash loses no more notes than it has to" {
   set_time_limit(300s)
   piece = samples.clashing_piece(u64(each(0..100)))
   prices = old_module.prices_for(piece)
-  (marked, missed, _) = score(piece, prices, searched(piece))
-  (best_marked, best_missed, _) = score(piece, prices, searched(piece, width: 65_536))
+  (marked, _, missed, _, _) = score(piece, prices, searched(piece))
+  (best_marked, _, best_missed, _, _) = score(piece, prices, searched(piece, width: 65_536))
   expect (marked, missed) == (best_marked, best_missed)
 }
 
