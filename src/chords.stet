@@ -13,6 +13,11 @@ pub fn with_roles(tower: Tower, take notes: List<Note>) -> List<Note> {
   notes
 }
 
+// The notes as they'd be read if she had named no tune.
+pub fn without_tune(notes: [Note]) -> List<Note> {
+  notes.map(note => Note { ..note, cue: none, role: :harmony })
+}
+
 fn roles(tower: Tower, chord: [Note]) -> List<Role> {
   tune = chord.filter(note => is_tune(chord, note)).map(note => note.pitch)
   chord.map(note => role(tower, chord, tune, note))

@@ -5,6 +5,7 @@ import ./assignment {
   Stroke, effort, is_priced, keeps_rules, priced, unplayable, unplayable_in_tune,
 }
 import ./body
+import ./chords
 import ./music { Limb, Note, Tower }
 import ./old_module { OldModule, Prices }
 import ./rules {
@@ -173,8 +174,35 @@ fn assign_phrase(
 
   claim if succeeds { spares_marked(notes, result) }
 
+  if notes.all(note => note.role != :tune) {
+    return improved(edit searcher, prices, tower, notes, split)
+  }
+
+  // The tune changes which ways the search follows, even where no note has to go. So she starts
+  // from the limbs that she'd have had without it.
+  usual = improved(edit searcher, prices, tower, chords.without_tune(notes), split)
+  if unplayable(usual) == 0 { return usual }
+  rival = if is_better(notes, usual, split) { usual } else { split }
+  improved(edit searcher, prices, tower, notes, rival)
+}
+
+// Searches the phrase, and returns `rival` unless it finds something better.
+fn improved(
+  edit searcher: Searcher,
+  prices: Prices,
+  tower: Tower,
+  notes: [Note],
+  rival: [Stroke?],
+) -> List<Stroke?> {
+  proved require all_keep_rules(tower, notes, rival)
+  claim if succeeds {
+    all_keep_rules(tower, notes, result) and improves(notes, result, rival)
+  }
+
+  claim if succeeds { spares_marked(notes, result) }
+
   searched = priced(prices, tower, notes, searcher.limbs_for(notes))
-  best = if is_better(notes, searched, split) { searched } else { split }
+  best = if is_better(notes, searched, rival) { searched } else { rival }
 
   // An unmarked note can only be to blame if there is one, and a marked note is flagged.
   if marked_left_out(notes, best) == 0 or notes.all(note => note.marking is not none) {

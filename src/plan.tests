@@ -1,4 +1,5 @@
 import ./samples { Sample }
+import ./tuned
 import ./varied { Measures }
 
 fn labels(strokes: [Stroke?]) -> Text { strokes.map(each => each?.limb.label else "-").join(" ") }
@@ -66,26 +67,23 @@ test "each phrase keeps the old split, unless it gets something strictly better"
   seed: u64,
   width: Narrow,
 ) {
-  piece = varied.piece(seed)
-  plan = make(piece, width)
-  rest_ms = old_module.prices_for(piece).rest_ms()
-  var phrases = List<List<Int>>()
-  for index, note in piece.notes {
-    if index == 0 or note.ms - piece.notes[index - 1].ms >= rest_ms { phrases.push([]) }
-    phrases[phrases.size - 1].push(index)
-  }
-
-  for phrase in phrases {
-    expect phrase.all(i => plan.chosen[i] == plan.split[i])
-      or score(plan.notes, plan.chosen, phrase) < score(plan.notes, plan.split, phrase)
+  for piece in [varied.piece(seed), arrangement.read(tuned.draw(seed).text())] {
+    plan = make(piece, width)
+    for phrase in phrases(piece) {
+      expect phrase.all(i => plan.chosen[i] == plan.split[i])
+        or score(plan.notes, plan.chosen, phrase) < score(plan.notes, plan.split, phrase)
+    }
   }
 }
 
-// Of the notes at those indexes: the marked ones that are flagged, all that are, and the effort.
-fn score(notes: [Note], strokes: [Stroke?], indexes: [Int]) -> (Int, Int, Int) {
+// Of the notes at those indexes: the flagged ones that are marked, that are in the tune, all of
+// them, those that aren't doubles, and the effort.
+fn score(notes: [Note], strokes: [Stroke?], indexes: [Int]) -> (Int, Int, Int, Int, Int) {
   missed = indexes.filter(i => strokes[i] is none)
   points = indexes.sum(i => Int(strokes[i]?.effort else 0))
-  (missed.count(i => notes[i].marking is not none), missed.size, points)
+  marked = missed.count(i => notes[i].marking is not none)
+  tune = missed.count(i => notes[i].role == :tune)
+  (marked, tune, missed.size, missed.count(i => notes[i].role != :double), points)
 }
 
 // This goes by her body and the keyboard, and asks her module nothing.
@@ -184,6 +182,36 @@ test "no limb is free for a note that's flagged" (seed: u64, width: Narrow) {
         expect unplayable(priced(prices, piece.tower, piece.notes, limbs))
           >= unplayable(plan.chosen)
       }
+    }
+  }
+}
+
+// The indexes of each phrase's notes.
+fn phrases(piece: Arrangement) -> List<List<Int>> {
+  rest_ms = old_module.prices_for(piece).rest_ms()
+  var found = List<List<Int>>()
+  for index, note in piece.notes {
+    if index == 0 or note.ms - piece.notes[index - 1].ms >= rest_ms { found.push([]) }
+    found[found.size - 1].push(index)
+  }
+
+  found
+}
+
+test "naming the tune changes a phrase only if it had a note flagged, and then for the better" (
+  seed: u64,
+  width: Narrow,
+) {
+  set_time_limit(120s)
+  for drawn in [tuned.draw(seed), tuned.thick(seed)] {
+    piece = arrangement.read(drawn.text())
+    plan = make(piece, width)
+    usual = make(arrangement.read(drawn.text_without_tune()), width)
+    expect plan.split == usual.split and plan.split_limbs == usual.split_limbs
+    for phrase in phrases(piece) {
+      if phrase.all(i => plan.chosen[i] == usual.chosen[i]) { continue }
+      expect phrase.any(i => usual.chosen[i] is none) and phrase.any(i => drawn.notes[i].is_tune)
+      expect score(plan.notes, plan.chosen, phrase) < score(plan.notes, usual.chosen, phrase)
     }
   }
 }
