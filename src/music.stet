@@ -28,6 +28,9 @@ pub data Note {
   role: Role = :harmony,
 }
 
+// Whether accompaniment that she didn't mark has to give way to the note.
+pub fn Note.is_essential(self) -> Bool { @marking is not none or @role == :tune }
+
 pub type Tower { pub readonly bells: Set<Pitch>, pub readonly pedals: Set<Pitch> }
   // A pedal exists only where the tower has its bell.
   claim every pitch: Pitch {

@@ -204,13 +204,19 @@ fn improved(
   searched = priced(prices, tower, notes, searcher.limbs_for(notes))
   best = if is_better(notes, searched, rival) { searched } else { rival }
 
-  // An unmarked note can only be to blame if there is one, and a marked note is flagged.
-  if marked_left_out(notes, best) == 0 or notes.all(note => note.marking is not none) {
+  // An unmarked note can only be to blame if there is one, and a marked note or a tune note is
+  // flagged.
+  if losses(notes, best) == (0, 0) or notes.all(note => note.marking is not none) {
     return with_free_limbs_used(edit searcher, prices, tower, notes, best)
   }
 
-  alone = marked_alone(edit searcher, prices, tower, notes)
-  saved = with_marked_saved(edit searcher, prices, tower, notes, best, alone)
+  var alone = by_itself(edit searcher, prices, tower, notes, :marked)
+  if notes.any(note => note.role == :tune) and not notes.all(note => note.is_essential()) {
+    with_tune = by_itself(edit searcher, prices, tower, notes, :essential)
+    if is_better(notes, with_tune, alone) { alone = with_tune }
+  }
+
+  saved = with_essentials_saved(edit searcher, prices, tower, notes, best, alone)
   with_free_limbs_used(edit searcher, prices, tower, notes, saved)
 }
 
@@ -228,51 +234,56 @@ fn with_free_limbs_used(
   }
 
   if unplayable(found) == 0 { return found }
-  limbs = searcher.filled_in(notes, found.map(stroke => stroke?.limb))
+  limbs = searcher.filled_in(notes, found.map(stroke => stroke?.limb), _ => true)
   filled = priced(prices, tower, notes, limbs)
   if is_better(notes, filled, found) { filled } else { found }
 }
 
-// Leaves out the unmarked notes, and assigns the rest as if they were the whole piece.
-fn marked_alone(
+// Some of a phrase's notes, which the others mustn't crowd out.
+type Group = marked | essential
+
+fn Group.has(self, note: Note) -> Bool {
+  match self {
+    :marked => note.marking is not none
+    :essential => note.is_essential()
+  }
+}
+
+// Leaves out the other notes, and assigns the group as if it were the whole piece.
+fn by_itself(
   edit searcher: Searcher,
   prices: Prices,
   tower: Tower,
   notes: [Note],
+  group: Group,
 ) -> List<Stroke?> {
   claim if succeeds { all_keep_rules(tower, notes, result) }
-  claim if succeeds {
-    any assign(notes: marked) returned alone {
-      marked == notes.filter(note => note.marking is not none)
-        and marked_flagged(notes, result) == flagged(alone.chosen)
-    }
-  }
 
-  alone = assign(edit searcher, prices, tower, notes.filter(note => note.marking is not none))
-  among_unmarked(tower, notes, alone.chosen)
+  // Among fewer notes, others may be the tune or be doubles.
+  fewer = chords.with_roles(tower, notes.filter(note => group.has(note)))
+  alone = assign(edit searcher, prices, tower, fewer)
+  among_others(tower, notes, group, alone.chosen)
 }
 
-// Puts the strokes of the marked notes in their places, and leaves out the other notes.
-fn among_unmarked(tower: Tower, notes: [Note], marked: [Stroke?]) -> List<Stroke?> {
-  proved require all_keep_rules(tower, notes.filter(note => note.marking is not none), marked)
+// Puts the group's strokes in their places, and leaves out the other notes.
+fn among_others(tower: Tower, notes: [Note], group: Group, given: [Stroke?]) -> List<Stroke?> {
+  proved require all_keep_rules(tower, notes.filter(note => group.has(note)), given)
   claim all_keep_rules(tower, notes, result)
-  claim marked_flagged(notes, result) == flagged(marked)
 
   var strokes = List<Stroke?>(), used = 0
   for index, note in notes {
-    invariant used == notes[..index].count(it => it.marking is not none)
+    invariant used == notes[..index].count(it => group.has(it))
     invariant all_keep_rules(tower, notes[..index], strokes)
-    invariant marked_flagged(notes, strokes) == flagged(marked[..used])
 
-    if note.marking is none {
+    if not group.has(note) {
       strokes.push(none)
     } else {
-      prove notes.filter(it => it.marking is not none)[used] == note by {
+      prove notes.filter(it => group.has(it))[used] == note by {
         prove notes == notes[..index] + notes[index..]
-        filter_join(notes[..index], notes[index..], it => it.marking is not none)
+        filter_join(notes[..index], notes[index..], it => group.has(it))
       }
 
-      strokes.push(marked[used])
+      strokes.push(given[used])
       used += 1
     }
   }
@@ -280,9 +291,9 @@ fn among_unmarked(tower: Tower, notes: [Note], marked: [Stroke?]) -> List<Stroke
   strokes
 }
 
-// A thick phrase can crowd the ways that save a marked note out of the search. So for as long as
-// leaving out the unmarked notes would save one, this searches again and holds on to it.
-fn with_marked_saved(
+// A thick phrase can crowd the ways that save a marked note or a tune note out of the search. So
+// for as long as leaving out lesser notes would save one, this searches again and holds on to it.
+fn with_essentials_saved(
   edit searcher: Searcher,
   prices: Prices,
   tower: Tower,
@@ -292,38 +303,60 @@ fn with_marked_saved(
 ) -> List<Stroke?> {
   proved require all_keep_rules(tower, notes, found) and all_keep_rules(tower, notes, alone)
   claim if succeeds { all_keep_rules(tower, notes, result) }
-  claim if succeeds {
-    marked_flagged(notes, result) <= marked_flagged(notes, alone)
-  }
 
-  claim if succeeds {
-    result == found or marked_flagged(notes, result) < marked_flagged(notes, found)
-  }
-
-  // `bare` leaves out every unmarked note.
+  // `bare` leaves out all the accompaniment that she didn't mark.
   var best = copy found, bare = copy alone
   loop {
     invariant all_keep_rules(tower, notes, best) and all_keep_rules(tower, notes, bare)
-    invariant bare == alone or marked_flagged(notes, bare) < marked_flagged(notes, alone)
 
-    if marked_left_out(notes, bare) < marked_left_out(notes, best) {
-      searched = priced(prices, tower, notes, searcher.limbs_for(notes, marked_played(notes, bare)))
+    if losses(notes, bare) < losses(notes, best) {
+      kept = played(notes, bare, :essential)
+      searched = priced(prices, tower, notes, searcher.limbs_for(notes, kept))
       best = if is_better(notes, searched, bare) { searched } else { bare }
     }
 
-    // The marked notes that are played, and any others that fit in among them.
-    bare = priced(prices, tower, notes, searcher.safe_markings(notes, marked_played(notes, best)))
-    if marked_left_out(notes, bare) >= marked_left_out(notes, best) { return best }
+    bare = with_room_made(edit searcher, prices, tower, notes, best)
+    if losses(notes, bare) >= losses(notes, best) { return best }
   }
 }
 
-fn marked_played(notes: [Note], strokes: [Stroke?]) -> Set<Size> {
-  var played = Set<Size>()
-  for index, stroke in strokes {
-    if stroke is not none and notes[index].marking is not none { played.add(index) }
+// The marked notes that are played, and any others that fit in among them. If none does, the same
+// for the marked notes and the tune together.
+fn with_room_made(
+  edit searcher: Searcher,
+  prices: Prices,
+  tower: Tower,
+  notes: [Note],
+  found: [Stroke?],
+) -> List<Stroke?> {
+  proved require found.size == notes.size
+  claim if succeeds { all_keep_rules(tower, notes, result) }
+
+  marked =
+    priced(prices, tower, notes, searcher.safe_markings(notes, played(notes, found, :marked)))
+  if marked_left_out(notes, marked) < marked_left_out(notes, found)
+      or unplayable_in_tune(notes, found) == 0 {
+    return marked
   }
 
-  played
+  kept = played(notes, found, :essential)
+  limbs = List.filled_by(notes.size, i => kept.get(i))
+  priced(prices, tower, notes, searcher.filled_in(notes, limbs, note => note.is_essential()))
+}
+
+// The limb of each of the group's notes that's played, by its index.
+fn played(notes: [Note], strokes: [Stroke?], group: Group) -> Map<Size, Limb> {
+  var limbs = Map<Size, Limb>()
+  for index, stroke in strokes {
+    if stroke is some(it) and group.has(notes[index]) { limbs[index] = it.limb }
+  }
+
+  limbs
+}
+
+// How many marked notes are flagged, and how many tune notes, which compare in that order.
+fn losses(notes: [Note], strokes: [Stroke?]) -> (Int, Int) {
+  (marked_left_out(notes, strokes), unplayable_in_tune(notes, strokes))
 }
 
 // A phrase ends at a silence that frees every limb, so phrases can be assigned separately.

@@ -146,12 +146,16 @@ test "no more marked notes are flagged than with the unmarked ones taken out" (
   }
 }
 
+fn hard_pieces(seed: u64) -> List<Arrangement> {
+  [samples.crowded_piece(seed), varied.piece(seed), arrangement.read(tuned.thick(seed).text())]
+}
+
 test "leaving out the unmarked notes wouldn't make room for a marked one that's flagged" (
   seed: u64,
   width: Narrow,
 ) {
   set_time_limit(120s)
-  for piece in [samples.crowded_piece(seed), varied.piece(seed)] {
+  for piece in hard_pieces(seed) {
     plan = make(piece, width)
     prices = old_module.prices_for(piece)
     missed = flagged_markings(plan)
@@ -171,7 +175,7 @@ test "leaving out the unmarked notes wouldn't make room for a marked one that's 
 // Her module is asked about each limb for each flagged note, with all the other limbs as they are.
 test "no limb is free for a note that's flagged" (seed: u64, width: Narrow) {
   set_time_limit(120s)
-  for piece in [samples.crowded_piece(seed), varied.piece(seed)] {
+  for piece in hard_pieces(seed) {
     plan = make(piece, width)
     prices = old_module.prices_for(piece)
     for index, stroke in plan.chosen {
@@ -212,6 +216,61 @@ test "naming the tune changes a phrase only if it had a note flagged, and then f
       if phrase.all(i => plan.chosen[i] == usual.chosen[i]) { continue }
       expect phrase.any(i => usual.chosen[i] is none) and phrase.any(i => drawn.notes[i].is_tune)
       expect score(plan.notes, plan.chosen, phrase) < score(plan.notes, usual.chosen, phrase)
+    }
+  }
+}
+
+// How many marked notes are flagged, and how many tune notes.
+fn lost(text: Str, width: Width) -> (Int, Int) {
+  plan = make(arrangement.read(text), width)
+  (marked, tune, _, _, _) = score(plan.notes, plan.chosen, List.filled_by(plan.notes.size, i => i))
+  (marked, tune)
+}
+
+test "no more tune notes are flagged than with the unmarked accompaniment taken out" (
+  seed: u64,
+  width: Narrow,
+) {
+  set_time_limit(120s)
+  for drawn in [tuned.draw(seed), tuned.thick(seed)] {
+    (marked, tune) = lost(drawn.text(), width)
+    (marked_alone, tune_alone) =
+      lost(drawn.text_with(note => note.is_tune or note.written.marking is not none), width)
+    expect tune <= tune_alone or marked < marked_alone
+  }
+}
+
+// With the unmarked notes taken out, the setting makes other notes the tune.
+test "no marked note gives way to the tune" (seed: u64, width: Narrow) {
+  set_time_limit(120s)
+  for drawn in [tuned.draw(seed), tuned.thick(seed)] {
+    expect lost(drawn.text(), width).0
+      <= lost(drawn.text_with(note => note.written.marking is not none), width).0
+  }
+}
+
+test "leaving out the unmarked accompaniment wouldn't free a limb for a flagged tune note" (
+  seed: u64,
+  width: Narrow,
+) {
+  set_time_limit(120s)
+  for drawn in [tuned.draw(seed), tuned.thick(seed)] {
+    piece = arrangement.read(drawn.text())
+    plan = make(piece, width)
+    prices = old_module.prices_for(piece)
+    var limbs = plan.chosen.map(stroke => stroke?.limb)
+    for index, note in drawn.notes {
+      if not note.is_tune and note.written.marking is none { limbs[index] = none }
+    }
+
+    for index, note in drawn.notes {
+      if not note.is_tune or limbs[index] is not none { continue }
+      for limb in Limb.all {
+        var tried = copy limbs
+        tried[index] = limb
+        expect unplayable(priced(prices, piece.tower, piece.notes, tried))
+          >= limbs.count(it => it is none)
+      }
     }
   }
 }

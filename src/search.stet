@@ -38,7 +38,8 @@ type Position = [u32?; 4]
 data Step { previous: u16, limb: Limb? }
 
 // `spoiled` is the index of a marked note ahead that this way can no longer get to. A safe way
-// can get to all the kept notes ahead, and has played as many marked notes as were kept so far.
+// can get to all the kept notes ahead, and so far has done as well for the marked notes, and then
+// for the tune, as playing just the kept notes would.
 data Way { position: Position, cost: Cost, step: Step, spoiled: Size? = none, is_safe: Bool = true }
 
 // A limb that may have a note, the price of the stroke itself, and a marked note that it spoils.
@@ -60,9 +61,10 @@ pub fn Searcher.new(prices: Prices, tower: Tower, width: Width = usual_width) ->
 
 // Returns a limb for each note, or none to leave it out. The notes are in order of time.
 //
-// `kept` has the indexes of marked notes that can all be played together. However narrow the search
-// is, it plays at least as many marked notes as that, though they may be other ones.
-pub fn Searcher.limbs_for(edit self, notes: [Note], kept: Set<Size> = Set()) -> List<Limb?> {
+// `kept` has a limb, by index, for marked notes and tune notes that can all be played together.
+// However narrow the search is, it plays more marked notes than that, or as many and at least as
+// many tune notes, though they may be other ones.
+pub fn Searcher.limbs_for(edit self, notes: [Note], kept: Map<Size, Limb> = Map()) -> List<Limb?> {
   start = Way { position: [none; 4], cost: Cost {}, step: Step { previous: 0, limb: none } }
   var ways: List<Way> = [start], steps = List<List<Step>>()
   for index, options in @options(notes, kept) {
@@ -80,7 +82,7 @@ pub fn Searcher.limbs_for(edit self, notes: [Note], kept: Set<Size> = Set()) -> 
 }
 
 // Returns the marking of each note that wouldn't spoil a kept note after it, and none for the rest.
-pub fn Searcher.safe_markings(edit self, notes: [Note], kept: Set<Size>) -> List<Limb?> {
+pub fn Searcher.safe_markings(edit self, notes: [Note], kept: Map<Size, Limb>) -> List<Limb?> {
   options = @options(notes, kept)
   List.filled_by(notes.size, i => if options[i].any(it => it.is_safe) {
     notes[i].marking
@@ -89,9 +91,14 @@ pub fn Searcher.safe_markings(edit self, notes: [Note], kept: Set<Size>) -> List
   })
 }
 
-// Keeps the limbs that are given, and gives each other note the easiest limb that's free, if any
-// is.
-pub fn Searcher.filled_in(edit self, notes: [Note], given: [Limb?]) -> List<Limb?> {
+// Keeps the limbs that are given, and gives each other note that's wanted the easiest limb that's
+// free, if any is.
+pub fn Searcher.filled_in(
+  edit self,
+  notes: [Note],
+  given: [Limb?],
+  is_wanted: fn(Note) -> Bool,
+) -> List<Limb?> {
   var next: [Size?; 4] = [none; 4], ahead = List.filled(notes.size, next)
   for index, limb in reverse given {
     ahead[index] = next
@@ -100,7 +107,8 @@ pub fn Searcher.filled_in(edit self, notes: [Note], given: [Limb?]) -> List<Limb
 
   var limbs = List<Limb?>(), latest: [Size?; 4] = [none; 4]
   for index, note in notes {
-    limb = given[index] else @easiest_free(note, notes, latest, ahead[index])
+    var limb = given[index]
+    if limb is none and is_wanted(note) { limb = @easiest_free(note, notes, latest, ahead[index]) }
     if limb is some(it) { latest[Int(it)] = index }
     limbs.push(limb)
   }
@@ -215,14 +223,15 @@ fn Way.outlook(self, notes: [Note]) -> Cost {
 fn keep_if_best(edit best: Map<Position, Way>, way: Way) {
   edit rival = best.get_or_insert(way.position, way)
 
-  // The cheaper way has the same future and no fewer marked notes, so it's safe if either is.
+  // The cheaper way has the same future and has done no worse for the kept notes' sake, so it's
+  // safe if either is.
   is_safe = way.is_safe or rival.is_safe
   if way.cost < rival.cost { rival = way }
   rival.is_safe = is_safe
 }
 
 // The limbs that may have each note.
-fn Searcher.options(edit self, notes: [Note], kept: Set<Size>) -> List<List<Option>> {
+fn Searcher.options(edit self, notes: [Note], kept: Map<Size, Limb>) -> List<List<Option>> {
   var options = List.filled(notes.size, List<Option>())
   var next_marked: [Size?; 4] = [none; 4], next_kept: [Size?; 4] = [none; 4]
   for index, note in reverse notes {
@@ -236,7 +245,7 @@ fn Searcher.options(edit self, notes: [Note], kept: Set<Size>) -> List<List<Opti
       })
 
       if note.marking is not none { next_marked[Int(limb)] = index }
-      if kept.has(index) { next_kept[Int(limb)] = index }
+      if kept.get(index) == limb { next_kept[Int(limb)] = index }
     }
   }
 

@@ -118,9 +118,9 @@ test "even the narrowest search plays as many marked notes as are kept" (seed: u
 fn expect_kept_played(piece: Arrangement) {
   prices = old_module.prices_for(piece)
   markings = piece.notes.map(note => note.marking)
-  var kept = Set<Size>()
+  var kept = Map<Size, Limb>()
   for index, stroke in assignment.priced(prices, piece.tower, piece.notes, markings) {
-    if stroke is not none { kept.add(index) }
+    if stroke is some(it) { kept[index] = it.limb }
   }
 
   for width in 1..=3 {
@@ -134,7 +134,8 @@ test "a kept note may give way to a marked one that clashes with it, if that sav
   piece = arrangement.read("1 1 E6 C7\n1 1.2 A4:LH E6:LH")
   prices = old_module.prices_for(piece)
   var searcher = Searcher(prices, piece.tower)
-  expect searcher.limbs_for(piece.notes, kept: Set.of<Size>([2])) == searched(piece)
+  expect searcher.limbs_for(piece.notes, kept: Map.of_pairs<Size, Limb>([(2, :left_hand)]))
+    == searched(piece)
 }
 
 // Fourteen notes have fewer positions than the widest search follows, so it finds the best answer.
@@ -152,7 +153,8 @@ test "a note that was left out gets the easiest limb that's free before and afte
   piece = arrangement.read("1 1 C6\n2 1 C6\n2 1.1 C6\n3 1 A4 C5 C6")
   prices = old_module.prices_for(piece)
   var searcher = Searcher(prices, piece.tower)
-  limbs = searcher.filled_in(piece.notes, [none, none, :right_hand, none, none, :right_hand])
+  limbs =
+    searcher.filled_in(piece.notes, [none, none, :right_hand, none, none, :right_hand], _ => true)
   expect limbs.map(limb => limb?.label else "-").join(" ") == "RH LH RH LH - RH"
 }
 
@@ -187,4 +189,24 @@ test "where every note is marked, all the room goes to the ways that lose the fe
     2 4+9/12 D#2:RF
     """
   expect labels(passage).count("-") == labels(passage, width: 65_536).count("-")
+}
+
+test "even the narrowest search does as well for the markings and the tune as what's kept" (
+  seed: u64,
+) {
+  set_time_limit(120s)
+  for drawn in [tuned.draw(seed), tuned.thick(seed)] {
+    piece = arrangement.read(drawn.text())
+    prices = old_module.prices_for(piece)
+    var searcher = Searcher(prices, piece.tower, width: 1), kept = Map<Size, Limb>()
+    nothing = List.filled<Limb?>(piece.notes.size, none)
+    limbs = searcher.filled_in(piece.notes, nothing, note => note.is_essential())
+    for index, limb in limbs {
+      if limb is some(it) { kept[index] = it }
+    }
+
+    (marked, tune, _, _, _) = score(piece, prices, searcher.limbs_for(piece.notes, kept))
+    (kept_marked, kept_tune, _, _, _) = score(piece, prices, limbs)
+    expect (marked, tune) <= (kept_marked, kept_tune)
+  }
 }
