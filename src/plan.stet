@@ -383,10 +383,10 @@ fn is_better(notes: [Note], searched: [Stroke?], rival: [Stroke?]) -> Bool {
 
 fn cost(notes: [Note], strokes: [Stroke?]) -> Cost {
   Cost {
-    marked_left_out: marked_left_out(notes, strokes),
-    tune_left_out: unplayable_in_tune(notes, strokes),
-    left_out: unplayable(strokes),
-    undoubled_left_out: undoubled_left_out(notes, strokes),
+    marked_left_out: u32(marked_left_out(notes, strokes)),
+    tune_left_out: u32(unplayable_in_tune(notes, strokes)),
+    left_out: u32(unplayable(strokes)),
+    undoubled_left_out: u32(undoubled_left_out(notes, strokes)),
     effort: effort(strokes),
   }
 }

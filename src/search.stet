@@ -10,11 +10,12 @@ pub type Width = Int where 1 <= it <= 65_536
 pub const usual_width = 1000
 
 // Compared in this order, so no effort is saved by leaving a note out, and a marked note goes last.
+// The counts are narrow, like a Position's indexes, since the search spends its time moving ways.
 pub data Cost {
-  marked_left_out: Int = 0,
-  tune_left_out: Int = 0,
-  left_out: Int = 0,
-  undoubled_left_out: Int = 0,  // those that aren't doubles
+  marked_left_out: u32 = 0,
+  tune_left_out: u32 = 0,
+  left_out: u32 = 0,
+  undoubled_left_out: u32 = 0,  // those that aren't doubles
   effort: Int = 0,
 }
 
