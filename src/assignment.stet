@@ -2,6 +2,7 @@
 // from `priced`, whoever proposed its limbs, so they all keep the same rules at the same prices.
 import ./music { Limb, Note, Tower }
 import ./old_module { Attempt, Effort, Prices }
+import ./rules
 
 pub data Stroke { limb: Limb, effort: Effort }
 
@@ -74,6 +75,8 @@ pub fn unplayable(strokes: [Stroke?]) -> Int { strokes.count(each => each is non
 
 pub fn unplayable_in_tune(notes: [Note], strokes: [Stroke?]) -> Int {
   require strokes.size == notes.size
+  claim result == rules.tune_flagged(notes, strokes)
+  claim if rules.is_playable(strokes) { result == 0 }
 
   var count = 0
   for index, stroke in strokes {

@@ -10,7 +10,7 @@ import ./music { Limb, Note, Tower }
 import ./old_module { OldModule, Prices }
 import ./rules {
   all_keep_rules, beats, each_phrase_improves, flagged, improves, is_break, is_no_harder, is_phrase,
-  is_playable, marked_flagged, undoubled_flagged,
+  is_playable, loses_at_most, loses_no_more, marked_flagged, tune_flagged, undoubled_flagged,
 }
 import ./search { Cost, Searcher, Width }
 
@@ -38,16 +38,35 @@ spec fn spares_marked(notes: [Note], chosen: [Stroke?]) -> Bool {
   marked_flagged(notes, chosen) == 0
     or notes.all(note => note.marking is not none)
     or any assign(notes: marked) returned alone {
-      marked == notes.filter(note => note.marking is not none)
+      chords.differ_only_in_role(marked, notes.filter(note => note.marking is not none))
         and marked_flagged(notes, chosen) <= flagged(alone.chosen)
     }
 }
 
-spec fn each_phrase_spares_marked(notes: [Note], rest_ms: Int, chosen: [Stroke?]) -> Bool {
+// No tune note is flagged, or there's no unmarked accompaniment to blame. Or else the other notes
+// were assigned by themselves, and that flagged more marked notes, or as many and no fewer of the
+// tune.
+spec fn spares_tune(notes: [Note], chosen: [Stroke?]) -> Bool {
+  kept = notes.filter(note => note.marking is not none or note.role == :tune)
+  tune_flagged(notes, chosen) == 0
+    or notes.all(note => note.marking is not none or note.role == :tune)
+    or any assign(notes: fewer) returned alone {
+      chords.differ_only_in_role(fewer, kept)
+        and loses_at_most(
+          notes,
+          chosen,
+          marked_flagged(kept, alone.chosen),
+          tune_flagged(kept, alone.chosen),
+        )
+    }
+}
+
+spec fn each_phrase_spares_essentials(notes: [Note], rest_ms: Int, chosen: [Stroke?]) -> Bool {
   every start in 0..chosen.size {
     every end in start + 1..=chosen.size {
       if is_phrase(notes, rest_ms, start, end) {
         spares_marked(notes[start..end], chosen[start..end])
+          and spares_tune(notes[start..end], chosen[start..end])
       }
     }
   }
@@ -74,7 +93,7 @@ pub fn make(piece: Arrangement, width: Width = search.usual_width) -> Plan {
   claim if succeeds {
     any Prices.rest_ms(_) returned rest_ms {
       each_phrase_improves(piece.notes, rest_ms, result.chosen, result.split)
-        and each_phrase_spares_marked(piece.notes, rest_ms, result.chosen)
+        and each_phrase_spares_essentials(piece.notes, rest_ms, result.chosen)
     }
   }
 
@@ -134,7 +153,7 @@ fn assign(edit searcher: Searcher, prices: Prices, tower: Tower, notes: [Note]) 
   claim if succeeds {
     any Prices.rest_ms(_) returned rest_ms {
       each_phrase_improves(notes, rest_ms, result.chosen, result.split)
-        and each_phrase_spares_marked(notes, rest_ms, result.chosen)
+        and each_phrase_spares_essentials(notes, rest_ms, result.chosen)
     }
   }
 
@@ -147,7 +166,7 @@ fn assign(edit searcher: Searcher, prices: Prices, tower: Tower, notes: [Note]) 
     invariant chosen.size == start and start <= notes.size and is_no_harder(chosen, split[..start])
     invariant is_break(notes, rest_ms, start)
       and each_phrase_improves(notes, rest_ms, chosen, split)
-    invariant each_phrase_spares_marked(notes, rest_ms, chosen)
+    invariant each_phrase_spares_essentials(notes, rest_ms, chosen)
 
     // Whichever assignment wins a phrase, it came from `priced`.
     invariant every i in 0..start { keeps_rules(tower, notes[i], chosen[i]) }
@@ -172,7 +191,7 @@ fn assign_phrase(
     all_keep_rules(tower, notes, result) and improves(notes, result, split)
   }
 
-  claim if succeeds { spares_marked(notes, result) }
+  claim if succeeds { spares_marked(notes, result) and spares_tune(notes, result) }
 
   if notes.all(note => note.role != :tune) {
     return improved(edit searcher, prices, tower, notes, split)
@@ -180,8 +199,21 @@ fn assign_phrase(
 
   // The tune changes which ways the search follows, even where no note has to go. So she starts
   // from the limbs that she'd have had without it.
-  usual = improved(edit searcher, prices, tower, chords.without_tune(notes), split)
-  if unplayable(usual) == 0 { return usual }
+  plain = chords.without_tune(notes)
+  usual = improved(edit searcher, prices, tower, plain, split)
+  if unplayable(usual) == 0 {
+    // Only effort can decide between two that flag nothing, with a tune or without.
+    prove improves(notes, usual, split) by {
+      rules.nothing_flagged(notes, usual)
+      rules.nothing_flagged(notes, split)
+      rules.nothing_flagged(plain, usual)
+      rules.nothing_flagged(plain, split)
+      cases is_playable(split)
+    }
+
+    return usual
+  }
+
   rival = if is_better(notes, usual, split) { usual } else { split }
   improved(edit searcher, prices, tower, notes, rival)
 }
@@ -199,7 +231,7 @@ fn improved(
     all_keep_rules(tower, notes, result) and improves(notes, result, rival)
   }
 
-  claim if succeeds { spares_marked(notes, result) }
+  claim if succeeds { spares_marked(notes, result) and spares_tune(notes, result) }
 
   searched = priced(prices, tower, notes, searcher.limbs_for(notes))
   best = if is_better(notes, searched, rival) { searched } else { rival }
@@ -258,6 +290,18 @@ fn by_itself(
   group: Group,
 ) -> List<Stroke?> {
   claim if succeeds { all_keep_rules(tower, notes, result) }
+  claim if succeeds {
+    kept = notes.filter(note => group.has(note))
+    any assign(notes: fewer) returned alone {
+      chords.differ_only_in_role(fewer, kept)
+        and marked_flagged(notes, result) == marked_flagged(kept, alone.chosen)
+        and (if group == :marked {
+          marked_flagged(notes, result) == flagged(alone.chosen)
+        } else {
+          tune_flagged(notes, result) == tune_flagged(kept, alone.chosen)
+        })
+    }
+  }
 
   // Among fewer notes, others may be the tune or be doubles.
   fewer = chords.with_roles(tower, notes.filter(note => group.has(note)))
@@ -268,14 +312,28 @@ fn by_itself(
 // Puts the group's strokes in their places, and leaves out the other notes.
 fn among_others(tower: Tower, notes: [Note], group: Group, given: [Stroke?]) -> List<Stroke?> {
   proved require all_keep_rules(tower, notes.filter(note => group.has(note)), given)
+  spec kept = notes.filter(note => group.has(note))
   claim all_keep_rules(tower, notes, result)
+  claim marked_flagged(notes, result) == marked_flagged(kept, given)
+  claim if group == :marked {
+    marked_flagged(notes, result) == flagged(given)
+  } else {
+    tune_flagged(notes, result) == tune_flagged(kept, given)
+  }
 
   var strokes = List<Stroke?>(), used = 0
   for index, note in notes {
     invariant used == notes[..index].count(it => group.has(it))
     invariant all_keep_rules(tower, notes[..index], strokes)
+    invariant marked_flagged(notes, strokes) == marked_flagged(kept, given[..used])
+    invariant if group == :marked {
+      marked_flagged(notes, strokes) == flagged(given[..used])
+    } else {
+      tune_flagged(notes, strokes) == tune_flagged(kept, given[..used])
+    }
 
     if not group.has(note) {
+      proof rules.one_more_stroke(notes, strokes, none)
       strokes.push(none)
     } else {
       prove notes.filter(it => group.has(it))[used] == note by {
@@ -283,11 +341,15 @@ fn among_others(tower: Tower, notes: [Note], group: Group, given: [Stroke?]) -> 
         filter_join(notes[..index], notes[index..], it => group.has(it))
       }
 
+      proof rules.one_more_stroke(notes, strokes, given[used])
+      proof rules.one_more_stroke(kept, given[..used], given[used])
+      prove given[..used + 1] == given[..used] + [given[used]]
       strokes.push(given[used])
       used += 1
     }
   }
 
+  prove given[..used] == given
   strokes
 }
 
@@ -303,11 +365,15 @@ fn with_essentials_saved(
 ) -> List<Stroke?> {
   proved require all_keep_rules(tower, notes, found) and all_keep_rules(tower, notes, alone)
   claim if succeeds { all_keep_rules(tower, notes, result) }
+  claim if succeeds { loses_no_more(notes, result, alone) }
+  claim if succeeds { result == found or not loses_no_more(notes, found, result) }
 
   // `bare` leaves out all the accompaniment that she didn't mark.
   var best = copy found, bare = copy alone
   loop {
     invariant all_keep_rules(tower, notes, best) and all_keep_rules(tower, notes, bare)
+    invariant loses_no_more(notes, bare, alone)
+    invariant best == found or not loses_no_more(notes, found, best)
 
     if losses(notes, bare) < losses(notes, best) {
       kept = played(notes, bare, :essential)

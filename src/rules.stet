@@ -31,6 +31,25 @@ pub spec fn undoubled_flagged(notes: [Note], strokes: [Stroke?]) -> Int {
     .count(i => notes[i].role != :double and strokes[i] is none)
 }
 
+pub proof fn one_more_stroke(notes: [Note], strokes: [Stroke?], stroke: Stroke?) {
+  require strokes.size < notes.size
+
+  spec note = notes[strokes.size]
+  claim marked_flagged(notes, strokes + [stroke])
+    == marked_flagged(notes, strokes)
+      + if note.marking is not none and stroke is none { 1 } else { 0 }
+  claim tune_flagged(notes, strokes + [stroke])
+    == tune_flagged(notes, strokes) + if note.role == :tune and stroke is none { 1 } else { 0 }
+}
+
+pub proof fn nothing_flagged(notes: [Note], strokes: [Stroke?]) {
+  claim if is_playable(strokes) {
+    marked_flagged(notes, strokes) == 0
+      and tune_flagged(notes, strokes) == 0
+      and undoubled_flagged(notes, strokes) == 0
+  }
+}
+
 pub spec fn is_no_harder(chosen: [Stroke?], split: [Stroke?]) -> Bool {
   if is_playable(split) { is_playable(chosen) and points(chosen) <= points(split) } else { true }
 }
@@ -46,6 +65,16 @@ pub spec fn beats(notes: [Note], strokes: [Stroke?], rival: [Stroke?]) -> Bool {
   (single, rival_single) = (undoubled_flagged(notes, strokes), undoubled_flagged(notes, rival))
   if single != rival_single { return single < rival_single }
   points(strokes) < points(rival)
+}
+
+// It flags fewer marked notes than `marked`, or as many and no more tune notes than `tune`.
+pub spec fn loses_at_most(notes: [Note], strokes: [Stroke?], marked: Int, tune: Int) -> Bool {
+  marked_flagged(notes, strokes) < marked
+    or (marked_flagged(notes, strokes) == marked and tune_flagged(notes, strokes) <= tune)
+}
+
+pub spec fn loses_no_more(notes: [Note], strokes: [Stroke?], rival: [Stroke?]) -> Bool {
+  loses_at_most(notes, strokes, marked_flagged(notes, rival), tune_flagged(notes, rival))
 }
 
 // Whether `at` is either end of the piece, or the index of a note that follows a rest.
