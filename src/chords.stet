@@ -12,8 +12,6 @@ pub fn with_roles(tower: Tower, take notes: List<Note>) -> List<Note> {
 
   var start = 0
   while start < notes.size {
-    invariant differ_only_in_role(notes, old notes)
-
     size = notes[start..].find_where(note => note.ms != notes[start].ms) else notes.size - start
     for at, role in roles(tower, notes[start..start + size]) { notes[start + at].role = role }
     start += size

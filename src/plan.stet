@@ -338,12 +338,10 @@ fn among_others(tower: Tower, notes: [Note], group: Group, given: [Stroke?]) -> 
     } else {
       prove notes.filter(it => group.has(it))[used] == note by {
         prove notes == notes[..index] + notes[index..]
-        filter_join(notes[..index], notes[index..], it => group.has(it))
       }
 
       proof rules.one_more_stroke(notes, strokes, given[used])
       proof rules.one_more_stroke(kept, given[..used], given[used])
-      prove given[..used + 1] == given[..used] + [given[used]]
       strokes.push(given[used])
       used += 1
     }
