@@ -224,8 +224,8 @@ fn Way.outlook(self, notes: [Note]) -> Cost {
 fn keep_if_best(edit best: Map<Position, Way>, way: Way) {
   edit rival = best.get_or_insert(way.position, way)
 
-  // The cheaper way has the same future and has done no worse for the kept notes' sake, so it's
-  // safe if either is.
+  // The cheaper way has the same future, and is no worse for the marked notes and then the tune, so
+  // it's safe if either is.
   is_safe = way.is_safe or rival.is_safe
   if way.cost < rival.cost { rival = way }
   rival.is_safe = is_safe

@@ -35,11 +35,11 @@ def compose(count, tempo, step, pitches_at, marked_share):
     return notes
 
 
-def run(notes, tempo, hand_speed):
+def run(notes, tempo, hand_speed, tune="none"):
     """Returns the rows of the note list, the scores and the demanding bars."""
     lines = [" ".join(note.written) + (f":{note.marking}" if note.marking else "") for note in notes]
     random.shuffle(lines)
-    text = "\n".join([f"tempo {tempo}", f"limit {LIMIT}", f"hands speed {hand_speed}", *lines])
+    text = "\n".join([f"tempo {tempo}", f"limit {LIMIT}", f"hands speed {hand_speed}", f"tune {tune}", *lines])
     done = subprocess.run([os.environ["PROGRAM"]], input=text, text=True, capture_output=True, check=True)
     listing, scores, demanding = done.stdout.split("\n\n")
     return [line.split() for line in listing.splitlines()[1:]], scores, demanding
@@ -49,11 +49,21 @@ def marked_flagged(rows):
     return sum(row[3] == "-" and "marked" in row for row in rows)
 
 
-def check(notes, tempo, hand_speed=carillon.HER_HANDS.speed):
+def tune_flagged(rows):
+    return sum(row[3] == "-" and "tune," in row for row in rows)
+
+
+def check(notes, tempo, hand_speed=carillon.HER_HANDS.speed, tune="none"):
     """Returns the (effort, unplayable) of the old split and of the new assignment."""
-    rows, scores, demanding = run(notes, tempo, hand_speed)
-    alone, _, _ = run([note for note in notes if note.marking], tempo, hand_speed)
+    rows, scores, demanding = run(notes, tempo, hand_speed, tune)
+    alone, _, _ = run([note for note in notes if note.marking], tempo, hand_speed, tune)
     assert marked_flagged(rows) <= marked_flagged(alone), (marked_flagged(rows), marked_flagged(alone))
+
+    if tune == "top":
+        tops = set({note.ms: note.pitch for note in notes}.items())
+        assert [row[6:7] in (["tune"], ["tune,"]) for row in rows] == [note[:2] in tops for note in notes]
+        bare, _, _ = run([note for note in notes if note.marking or note[:2] in tops], tempo, hand_speed, tune)
+        assert tune_flagged(rows) <= tune_flagged(bare) or marked_flagged(rows) < marked_flagged(bare)
 
     assert [row[:3] for row in rows] == [note.written for note in notes]
     for note, row in zip(notes, rows):
@@ -75,7 +85,7 @@ def check(notes, tempo, hand_speed=carillon.HER_HANDS.speed):
     assert [row[4] for row in rows] == ["-" if effort is None else str(effort) for effort in new]
     assert all((row[3] == "-") == (effort is None) for row, effort in zip(rows, new))
     totals = [(sum(filter(None, each)), each.count(None)) for each in (old, new)]
-    assert [tuple(map(int, line.split()[-2:])) for line in scores.splitlines()[1:3]] == totals
+    assert [tuple(map(int, line.split()[2:4])) for line in scores.splitlines()[1:3]] == totals
 
     bars = collections.defaultdict(list)
     for note, effort in zip(notes, new):
@@ -107,3 +117,8 @@ assert old_missed == new_missed == 0 and new_effort < old_effort
 check(compose(2000, 70, 1, anything, 0.1), 70)
 check(compose(500, 7500, 1, anything, 0.1), 7500)
 check(compose(500, 100, 1, anything, 0.1), 100, hand_speed=1)
+
+# The same, with a tune to keep.
+check(compose(2000, 70, 1, anything, 0.1), 70, tune="top")
+check(compose(500, 7500, 1, anything, 0.1), 7500, tune="top")
+check(compose(500, 100, 1, anything, 0), 100, hand_speed=1, tune="top")
