@@ -38,6 +38,7 @@ A line of notes has a bar, a beat and one or more pitches, as in `12 2.5 C3 F#4 
 |-|-|-|
 | `tempo 96`, `tempo 72 from 9` | Beats a minute, from the start or from a bar | 60 |
 | `beats 3`, `beats 2 from 9` | Beats in a bar | 4 |
+| `tune top`, `tune bottom C3-B4 from 9` | Which note of each chord is [the tune](#the-tune) | `none` |
 | `bells Bb2 C3-C7` | The tower's bells | `C3 D3-C7` |
 | `pedals C3-A4` | Those that have pedals. `pedals` alone means none, and a pitch that isn't in `bells` is ignored | `C3 D3-G4` |
 | `hands reach 1100`, `feet reach 700` | How far apart the pair can strike, in mm | 1150, 800 |
@@ -54,6 +55,42 @@ A pickup goes on the last beats of bar 0, as in `0 4 G4`. Its effort is judged a
     0 1 G4
     1 1 C5
 
+## The tune
+When notes have to go, naming the tune has the chords thinned around it. A chord is all the notes at one time, on one line or several, and may be a single note.
+- `tune top` makes the highest note of each chord the tune, `tune bottom` the lowest, and `tune none` none.
+- `top` and `bottom` may be followed by pitches and ranges, written as for `bells`. With `tune top C5-C7` only those pitches are considered, so a chord without any has no tune.
+- The setting may end in `from 9`, and lasts until the next change. Two from the same bar are refused, unless they mean the same.
+- A star after a pitch puts that note in the tune: `D5*`, or with a marking `D5*:RH`. In a chord with stars, they alone are the tune, whatever the setting. A star chooses no limb.
+- A note that the tower lacks can be the tune. It's flagged, and no other note takes its place.
+
+The other notes are accompaniment. In a chord that has a tune note, one of them is a *double* if it's whole octaves away from a tune note or a lower note of that chord, and the tower has that other note's bell. The chord's lowest note is never a double. Doubles depend on the notes as written, whichever get played.
+
+The best assignment of a phrase flags the fewest marked notes, then the fewest tune notes, then the fewest notes, then the fewest that aren't doubles, and then takes the least effort. So several accompaniment notes may go to save one tune note, but a marked note never does. A phrase that has nothing flagged without a tune keeps exactly those limbs.
+
+    $ printf 'tune top\n1 1 C3 C5 G5 C6\n1 2 G3 B4 D5* G5\n1 3 A4 E5 D7\n' | out/bells
+    bar  beat  note  limb  effort  old  remarks
+      1  1     C3    LF        22  LF
+      1  1     C5    -          -  RH   double, UNPLAYABLE: no limb is free within reach
+      1  1     G5    LH        14  RH!  other hand
+      1  1     C6    RH        10  RH!  tune
+      1  2     G3    RF        19  RF
+      1  2     B4    LH        27  LH
+      1  2     D5    RH        30  RH   tune
+      1  2     G5    -          -  RH!  double, UNPLAYABLE: no limb is free within reach
+      1  3     A4    LH        14  LH
+      1  3     E5    RH        14  RH
+      1  3     D7    -          -  RH!  tune, UNPLAYABLE: no such bell
+
+                    effort  unplayable  in the tune
+    old split          103           4            2
+    new assignment     150           3            1
+    Unplayable notes add no effort, so playing more of them can raise the score.
+
+    Too demanding:
+      bar 1: 3 unplayable notes (1 in the tune)
+
+A tune note's remarks begin with `tune`, and a flagged double's with `double`. If any note is in the tune, the scores' last column says how many of the unplayable notes are, and so does a demanding bar that flags any.
+
 ## What's proved
 When the command succeeds, what it printed is the report on the assignment that it made for the arrangement that it read. These hold of that assignment and the notes as they were read, whatever the search and her module answer:
 - Every note comes back unchanged, with one limb or flagged as unplayable.
@@ -62,9 +99,12 @@ When the command succeeds, what it printed is the report on the assignment that 
 - A marked note is never given to another limb.
 - The old split is the one that her module gave for these notes, at the prices that it gave for this tower and these measurements. It's unplayable at a note only if the limb has no key for it, goes against her marking, or gets no price.
 - If the old split plays every note of a phrase, so does the new assignment, with no more effort, whatever happens in other phrases. The same goes for the whole piece.
-- Each phrase keeps the old split, unless it gets fewer marked notes flagged, or failing that fewer notes, or failing that less effort.
+- Each phrase keeps the old split, unless it gets something strictly better in the order above: marked notes, tune notes, all notes, those that aren't doubles, effort.
 - Where a phrase has unmarked notes and flags a marked one, the command has also assigned that phrase's marked notes by themselves, and the final assignment flags no more of them than that did.
-- The list of demanding bars has each bar with an unplayable note or more effort a second than her limit, once and with the right figures, and no other bar. Finding a bar's tempo and meter is only tested.
+- Where a phrase has unmarked accompaniment and flags a tune note, the command has also assigned that phrase without that accompaniment. The final assignment flags fewer marked notes than that did, or as many and no more tune notes.
+- The list of demanding bars has each bar with an unplayable note or more effort a second than her limit, once and with the right figures, its flagged tune notes among them, and no other bar. Finding a bar's tempo and meter is only tested.
+
+Within one chord, the tune and the doubles are proved to follow the rules above, given each note's star or setting. Finding the chords, and the setting for each note, is only tested.
 
 The proofs stop at the reading of the text, the wording of the report, and her module, which also says how long a rest must be to end a phrase. They don't show that the command succeeds, or that the search ever improves on the old split.
 
@@ -75,15 +115,17 @@ These depend on her module, so the command checks them, and prints no assignment
 - Her module's prices and measurements are whole numbers, and each time it splits or prices a list of notes, it gives one answer for each.
 
 ## What's only tested
-The generated pieces vary the tower, her measurements, the pitches, and the tempo and meter from bar to bar.
+The generated pieces vary the tower, her measurements, the pitches, and the tempo, meter and tune from bar to bar.
 - Reading the arrangement, and writing the notes, the scores and the demanding bars as text.
 - That two ways of writing the same bells, with the same pedals among them, get the same answer, and that a phrase ends at a rest of a second, or of the time to cross the batons or the pedals that have bells if that's longer.
 - That a note's time is exact until it's rounded down to a millisecond, through any changes of tempo and meter, so that repeating a setting changes nothing.
 - Her module, the Python that passes calls to it, and that its answers pass the checks above.
 - That her feet never cross, and her hands cross by no more than a quarter of her reach, beyond what the other could have moved since its note.
 - That no more marked notes are flagged than in a second run with the unmarked notes taken out of the piece. The proof above covers one run, so it leaves out that the second would assign each phrase's marked notes in the same way. It's also only tested that leaving out the unmarked notes wouldn't make room for a marked one that's flagged.
+- That no more tune notes are flagged than in a second run with the unmarked accompaniment taken out, unless fewer marked notes are. Here too the proof covers one run. It's also only tested that leaving out that accompaniment wouldn't free a limb for a flagged tune note.
+- That naming the tune changes only a phrase that has a tune note and had a note flagged, and then for the better, and that a piece with no tune note prints the same as one that says nothing of a tune.
 - That no note is flagged while a limb is free for it, with every other note played as it's printed.
 - That the search finds a good answer. On generated phrases of up to five notes, it matches the best of all assignments, and on a hundred passages of fourteen notes, many with markings that clash, it flags no more than it has to. It follows 1,000 positions from note to note, so in a thick, fast passage it can miss the least effort, or flag a note that could have been saved by changing the limbs of others.
 
 ## Time and memory
-A piece of 3,000 notes takes 2 or 3 seconds, and one of 50,000 about 20 seconds and 170 MB. If it's far too thick and fast to play, and has to be searched again, 50,000 notes can take a minute and 270 MB.
+A piece of 3,000 notes takes 2 or 3 seconds, and one of 50,000 about 20 seconds and 170 MB. If it's far too thick and fast to play, and has to be searched again, 50,000 notes can take a minute and 270 MB. A phrase that has a tune and loses notes is searched with and without its tune, which takes two or three times as long, and little more memory.
