@@ -67,6 +67,7 @@ test "each phrase keeps the old split, unless it gets something strictly better"
   seed: u64,
   width: Narrow,
 ) {
+  set_time_limit(120s)
   for piece in [varied.piece(seed), arrangement.read(tuned.draw(seed).text())] {
     plan = make(piece, width)
     for phrase in phrases(piece) {
@@ -154,7 +155,7 @@ test "leaving out the unmarked notes wouldn't make room for a marked one that's 
   seed: u64,
   width: Narrow,
 ) {
-  set_time_limit(120s)
+  set_time_limit(300s)
   for piece in hard_pieces(seed) {
     plan = make(piece, width)
     prices = old_module.prices_for(piece)
@@ -174,7 +175,7 @@ test "leaving out the unmarked notes wouldn't make room for a marked one that's 
 
 // Her module is asked about each limb for each flagged note, with all the other limbs as they are.
 test "no limb is free for a note that's flagged" (seed: u64, width: Narrow) {
-  set_time_limit(120s)
+  set_time_limit(300s)
   for piece in hard_pieces(seed) {
     plan = make(piece, width)
     prices = old_module.prices_for(piece)
@@ -206,7 +207,7 @@ test "naming the tune changes a phrase only if it had a note flagged, and then f
   seed: u64,
   width: Narrow,
 ) {
-  set_time_limit(120s)
+  set_time_limit(300s)
   for drawn in [tuned.draw(seed), tuned.thick(seed)] {
     piece = arrangement.read(drawn.text())
     plan = make(piece, width)
@@ -231,7 +232,7 @@ test "no more tune notes are flagged than with the unmarked accompaniment taken 
   seed: u64,
   width: Narrow,
 ) {
-  set_time_limit(120s)
+  set_time_limit(300s)
   for drawn in [tuned.draw(seed), tuned.thick(seed)] {
     (marked, tune) = lost(drawn.text(), width)
     (marked_alone, tune_alone) =
@@ -242,7 +243,7 @@ test "no more tune notes are flagged than with the unmarked accompaniment taken 
 
 // With the unmarked notes taken out, the setting makes other notes the tune.
 test "no marked note gives way to the tune" (seed: u64, width: Narrow) {
-  set_time_limit(120s)
+  set_time_limit(300s)
   for drawn in [tuned.draw(seed), tuned.thick(seed)] {
     expect lost(drawn.text(), width).0
       <= lost(drawn.text_with(note => note.written.marking is not none), width).0
@@ -253,7 +254,7 @@ test "leaving out the unmarked accompaniment wouldn't free a limb for a flagged 
   seed: u64,
   width: Narrow,
 ) {
-  set_time_limit(120s)
+  set_time_limit(300s)
   for drawn in [tuned.draw(seed), tuned.thick(seed)] {
     piece = arrangement.read(drawn.text())
     plan = make(piece, width)

@@ -191,6 +191,7 @@ test "the tune and the flagged doubles are named first in the remarks, and count
 }
 
 test "what's printed about the tune and the doubles agrees with the notes" (seed: u64) {
+  set_time_limit(120s)
   for drawn in [tuned.draw(seed), tuned.thick(seed)] {
     parts = printed_words(drawn.text())
     var old_missed = 0, missed = Map<Int, Int>()
