@@ -1,13 +1,13 @@
 # Notes
 
 ## Open questions
-None.
+1. **May sparing a limb take more effort than an old split that she could play?** The ticket for `spare` puts fewer notes for the sore limb before effort. But SPEC.md and rule 4 say that effort never exceeds a playable old assignment's, and the ticket doesn't lift that. So rule 4 wins, phrase by phrase, and the limb is spared only as far as the old split's effort allows. That can be not at all: with `spare RH`, a lone C6 stays with the right fist, which takes 10 where the left would take 18. Should rule 4 give way to `spare`?
 
 ## Rules that must always hold
 1. Every note of mine comes back once, with its pitch and its time, and has exactly one limb or is flagged as unplayable.
 2. My feet are only given bells that have pedals, and nothing is given a bell that the tower lacks.
 3. A note that I marked is never given to another limb, and never gives way to notes that I didn't mark, even to the tune. However thick or fast the passage, no more of my marked notes are flagged than when the unmarked notes are taken out of the piece.
-4. If I could play the old assignment, I can play the new one, and it takes no more effort.
+4. If I could play the old assignment, I can play the new one, and it takes no more effort, even when I spare a limb. The same goes for each phrase.
 5. I'm never asked to strike two bells at once with one limb, or to go beyond my reach or my speed.
 6. Both scores are in my old module's prices.
 7. Every bar that's still too demanding is listed, and no other.
@@ -16,14 +16,17 @@ None.
 10. Two ways of writing the same bells, with the same pedals among them, give exactly the same answer.
 11. The tune never gives way to accompaniment that I didn't mark. However thick or fast the passage, no more tune notes are flagged than when that accompaniment is taken out of the piece, unless fewer marked notes are flagged in return.
 12. A piece with no tune note gets the same answer as if it said nothing about the tune, and a phrase that has nothing flagged without a tune keeps exactly those limbs when I name one.
+13. Sparing a limb never costs me a note. However thick or fast the phrase, it does no worse in the four counts, taken in their order, than without `spare`. If it does the same in them, the spared limb plays no more notes than without `spare`.
+14. A piece without `spare` gets exactly the answer that it got before there was such a setting.
 
 ## Other rules
 - A marking that can't be played, such as a foot on a bell with no pedal or one fist on two bells at once, stays on its note, which is flagged as unplayable.
 - The old split follows her markings.
 - A bar is too demanding if it has an unplayable note, or more effort per second than her limit.
-- The best assignment flags the fewest marked notes, then the fewest tune notes, then the fewest notes, then the fewest that aren't doubles, and then takes the least effort. So where the old split is unplayable, the new one may score higher, or flag several notes to save a marked one or one of the tune.
-- The least effort in a phrase comes before her limit. A bar that goes over the limit is listed, even if it wasn't over with the old split.
-- The quick search is enough, with the limit that README.md gives: in a thick, fast passage it can miss the least effort, or flag a note that other limbs for its neighbors would have saved.
+- The best assignment flags the fewest marked notes, then the fewest tune notes, then the fewest notes, then the fewest that aren't doubles. After those four counts, it gives a spared limb the fewest notes that rule 4 allows, and then takes the least effort. So where the old split is unplayable, the new one may score higher, or flag several notes to save a marked one or one of the tune.
+- A note that's marked for the spared limb is still played by it, and counts among its notes.
+- Sparing a limb, and the least effort in a phrase, come before her limit. A bar that goes over the limit is listed, even if it wasn't over with the old split.
+- The quick search is enough, with the limit that README.md gives: in a thick, fast passage it can miss the least effort or the fewest notes for a spared limb, or flag a note that other limbs for its neighbors would have saved.
 - Where marked notes clash and either could go, the rest of that order decides, so it needn't be the one that goes when the unmarked notes are taken out.
 - Naming the tune changes a phrase's limbs only for something strictly better in that order.
 - A chord is the notes whose times round down to the same millisecond. If those lie on both sides of a bar line, each note goes by the `tune` setting of its own bar.
