@@ -16,6 +16,7 @@ pub data Arrangement {
   hands: Ability,
   feet: Ability,
   limit: Amount,  // the effort that she can keep up, in points a second
+  spared: Limb?,
 }
 
 pub data Mistake { line: Int, message: Text }
@@ -39,6 +40,7 @@ type Draft {
   hands: Ability = Ability {},
   feet: Ability = Ability {},
   limit: Amount? = none,
+  spared: Limb? = none,
 }
 
 const usual_bells = "C3 D3-C7"
@@ -71,6 +73,7 @@ pub fn read(text: Str) -> Arrangement {
     hands: draft.hands,
     feet: draft.feet,
     limit: draft.limit else usual_limit,
+    spared: draft.spared,
   }
 }
 
@@ -91,6 +94,7 @@ fn Draft.add(edit self, line: Int, words: [Str]) {
     ["hands", measure, amount] => @hands.set(measure, read_amount(amount))
     ["feet", measure, amount] => @feet.set(measure, read_amount(amount))
     ["limit", amount] => set_once(edit @limit, read_amount(amount))
+    ["spare", ..] => set_once(edit @spared, read_limb(words[1..].join(" ")))
     ["tempo", number, ..] => {
       tempo = Tempo.of(read_number(number)) else fail Problem { message: "a tempo is 1 to 9999" }
       change_from(edit @tempos, words[2..], tempo)
@@ -116,10 +120,7 @@ fn Draft.add_notes(edit self, line: Int, bar: Bar, beat: Str, words: [Str]) {
     name = written.strip_suffix("*") else written
     cue: Cue? = if name == written { none } else { :star }
     var marking: Limb? = none
-    if label is some(given) {
-      marking = music.read_limb(given) else fail expected("LH, RH, LF or RF", given)
-    }
-
+    if label is some(given) { marking = read_limb(given) }
     note = Note { bar, beat, name, pitch: read_pitch(name), ms: 0, marking, cue }
     @entries.push(Entry { line, note, offset })
   }
@@ -222,6 +223,10 @@ fn usual_keys(text: Str) -> Set<Pitch> {
 
 fn read_pitch(word: Str) -> Pitch {
   music.read_pitch(word) else fail expected("a pitch such as C4, F#3 or Bb5", word)
+}
+
+fn read_limb(word: Str) -> Limb {
+  music.read_limb(word) else fail expected("LH, RH, LF or RF", word)
 }
 
 fn read_number(word: Str) -> Int { timing.read_whole(word) else fail expected("a number", word) }

@@ -189,3 +189,18 @@ test "two tunes from one bar are refused, unless they mean the same" {
   expect mistake("tune top C5\ntune bottom C5") == "accepted"
   expect mistake("tune none\ntune none from 0") == "accepted"
 }
+
+test "one limb may be spared, on any line" {
+  limb = each(Limb.all)
+  expect read("spare {limb.label}\n1 1 C4").spared == limb
+  expect read("1 1 C4\n spare {limb.label}  # it's sore").spared == limb
+  expect read("1 1 C4").spared is none
+}
+
+test "any other form of `spare` is refused" {
+  rest = each("", "lh", "hands", "LH LF", "LH LH", "LH from 2", "L H")
+  expect mistake("1 1 C4\nspare {rest}") == "2: expected LH, RH, LF or RF, but found '{rest}'"
+}
+
+expect mistake("spare LH\nspare RF") == "2: that's already been set"
+expect mistake("spare LH\nspare LH") == "2: that's already been set"

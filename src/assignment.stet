@@ -85,3 +85,8 @@ pub fn unplayable_in_tune(notes: [Note], strokes: [Stroke?]) -> Int {
 
   count
 }
+
+// How many notes the limb plays, which is none at all if there's no limb.
+pub fn played_by(limb: Limb?, strokes: [Stroke?]) -> Int {
+  strokes.count(each => each is some(it) and it.limb == limb)
+}

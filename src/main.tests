@@ -531,3 +531,35 @@ test "two different tunes from one bar are refused" with scenarios {
       == refusal(2, "line 3: that's already been set")
   })
 }
+
+test "a spared foot still plays where a note would be lost" with scenarios {
+  with_tool(() => {
+    source = """
+      spare LF
+      1 1 C3 G3 E4 C5
+      """
+    expect answer(source) == """
+      bar  beat  note  limb  effort  old  remarks
+        1  1     C3    LF        22  LF
+        1  1     G3    RF        19  RF
+        1  1     E4    LH        14  LH
+        1  1     C5    RH        10  RH
+
+                      effort  unplayable  by LF
+      old split           65           0      1
+      new assignment      65           0      1
+
+      No bar is too demanding.
+
+      """
+  })
+}
+
+test "sparing two limbs, or one limb twice, is refused" with scenarios {
+  with_tool(() => {
+    expect run_command("", input: "1 1 C5\nspare LH LF\n")
+      == refusal(2, "line 2: expected LH, RH, LF or RF, but found 'LH LF'")
+    expect run_command("", input: "spare RF\n1 1 C5\nspare RF\n")
+      == refusal(2, "line 3: that's already been set")
+  })
+}

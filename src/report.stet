@@ -1,13 +1,13 @@
 // Writes a plan out: the annotated notes, both scores and the bars that remain too demanding.
 import unicode
 import ./arrangement { Arrangement }
-import ./assignment { Stroke, effort, unplayable, unplayable_in_tune }
+import ./assignment { Stroke, effort, played_by, unplayable, unplayable_in_tune }
 import ./demands { Demand }
 import ./music { Limb, Note, Tower }
 import ./plan { Plan }
 
 pub fn text(piece: Arrangement, made: Plan) -> Text {
-  [note_list(piece.tower, made), scores(made), demanding_bars(piece, made)].join("\n")
+  [note_list(piece.tower, made), scores(made, piece.spared), demanding_bars(piece, made)].join("\n")
 }
 
 fn note_list(tower: Tower, made: Plan) -> Text {
@@ -57,7 +57,7 @@ fn obstacle(tower: Tower, note: Note) -> Str {
   if tower.has_key(marked, note.pitch) { "clashes with another marking" } else { "no such pedal" }
 }
 
-fn scores(made: Plan) -> Text {
+fn scores(made: Plan, spared: Limb?) -> Text {
   header: List<Text> = ["", "effort", "unplayable"]
   var rows = [header, score("old split", made.split), score("new assignment", made.chosen)]
   if made.notes.any(note => note.role == :tune) {
@@ -66,7 +66,13 @@ fn scores(made: Plan) -> Text {
     rows[2].push("{unplayable_in_tune(made.notes, made.chosen)}")
   }
 
-  var lines = unicode.format_table(rows, [:left, :right, :right, :right])
+  if spared is some(limb) {
+    rows[0].push("by {limb.label}")
+    rows[1].push("{played_by(limb, made.split)}")
+    rows[2].push("{played_by(limb, made.chosen)}")
+  }
+
+  var lines = unicode.format_table(rows, [:left, :right, :right, :right, :right])
   if unplayable(made.split) > 0 {
     lines.add("Unplayable notes add no effort, so playing more of them can raise the score.\n")
   }

@@ -216,3 +216,12 @@ test "what's printed about the tune and the doubles agrees with the notes" (seed
       == missed.map((bar, count) => "{bar}: ({count}")
   }
 }
+
+test "the scores' last column counts the notes that the spared limb plays" {
+  expect report("spare RH\n1 1 C5*:RH E5:RH\n1 3 C3").split_text("\n\n")[1] == """
+                    effort  unplayable  in the tune  by RH
+    old split           32           1            0      1
+    new assignment      32           1            0      1
+    Unplayable notes add no effort, so playing more of them can raise the score.
+    """
+}
