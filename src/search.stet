@@ -16,6 +16,7 @@ pub data Cost {
   tune_left_out: u32 = 0,
   left_out: u32 = 0,
   undoubled_left_out: u32 = 0,  // those that aren't doubles
+  by_spared: u32 = 0,           // the notes that the spared limb plays
   effort: Int = 0,
 }
 
@@ -40,8 +41,16 @@ data Step { previous: u16, limb: Limb? }
 
 // `spoiled` is the index of a marked note ahead that this way can no longer get to. A safe way
 // can get to all the kept notes ahead, and so far has done as well for the marked notes, and then
-// for the tune, as playing just the kept notes would.
-data Way { position: Position, cost: Cost, step: Step, spoiled: Size? = none, is_safe: Bool = true }
+// for the tune, as playing just the kept notes would. The guided way is in the position that the
+// guide's limbs lead to, and costs no more than they do.
+data Way {
+  position: Position,
+  cost: Cost,
+  step: Step,
+  spoiled: Size? = none,
+  is_safe: Bool = true,
+  is_guided: Bool,
+}
 
 // A limb that may have a note, the price of the stroke itself, and a marked note that it spoils.
 // It's safe if it spoils no kept note.
@@ -65,11 +74,23 @@ pub fn Searcher.new(prices: Prices, tower: Tower, width: Width = usual_width) ->
 // `kept` has a limb, by index, for marked notes and tune notes that can all be played together.
 // However narrow the search is, it plays more marked notes than that, or as many and at least as
 // many tune notes, though they may be other ones.
-pub fn Searcher.limbs_for(edit self, notes: [Note], kept: Map<Size, Limb> = Map()) -> List<Limb?> {
-  start = Way { position: [none; 4], cost: Cost {}, step: Step { previous: 0, limb: none } }
+//
+// In place of `kept`, there may be a `guide`: limbs for the whole phrase that can be played as they
+// are. The search never loses sight of those, so a note that it can't save in one place doesn't
+// cost what it has gained in the others.
+pub fn Searcher.limbs_for(
+  edit self,
+  notes: [Note],
+  kept: Map<Size, Limb> = Map(),
+  spared: Limb? = none,
+  guide: [Limb?]? = none,
+) -> List<Limb?> {
+  step = Step { previous: 0, limb: none }
+  start = Way { position: [none; 4], cost: Cost {}, step, is_guided: guide is not none }
   var ways: List<Way> = [start], steps = List<List<Step>>()
   for index, options in @options(notes, kept) {
-    ways = @extended(ways, notes, index, options, is_kept: kept.has(index))
+    guide_limb = if guide is some(limbs) { limbs[index] } else { none }
+    ways = @extended(ways, notes, index, options, is_kept: kept.has(index), spared, guide_limb)
     steps.push(ways.map(way => way.step))
   }
 
@@ -93,12 +114,13 @@ pub fn Searcher.safe_markings(edit self, notes: [Note], kept: Map<Size, Limb>) -
 }
 
 // Keeps the limbs that are given, and gives each other note that's wanted the easiest limb that's
-// free, if any is.
+// free, if any is. The spared limb is the last resort.
 pub fn Searcher.filled_in(
   edit self,
   notes: [Note],
   given: [Limb?],
   is_wanted: fn(Note) -> Bool,
+  spared: Limb? = none,
 ) -> List<Limb?> {
   var next: [Size?; 4] = [none; 4], ahead = List.filled(notes.size, next)
   for index, limb in reverse given {
@@ -109,7 +131,10 @@ pub fn Searcher.filled_in(
   var limbs = List<Limb?>(), latest: [Size?; 4] = [none; 4]
   for index, note in notes {
     var limb = given[index]
-    if limb is none and is_wanted(note) { limb = @easiest_free(note, notes, latest, ahead[index]) }
+    if limb is none and is_wanted(note) {
+      limb = @easiest_free(note, notes, latest, ahead[index], spared)
+    }
+
     if limb is some(it) { latest[Int(it)] = index }
     limbs.push(limb)
   }
@@ -124,6 +149,7 @@ fn Searcher.easiest_free(
   notes: [Note],
   latest: [Size?; 4],
   next: [Size?; 4],
+  spared: Limb?,
 ) -> Limb? {
   var links = [free; 4], efforts = List<(Limb, Int)>()
   for limb in Limb.all {
@@ -137,7 +163,7 @@ fn Searcher.easiest_free(
     efforts.push((limb, Int(@prices.strike(limb, note.pitch)) + move + stance))
   }
 
-  efforts.min_by(((_, effort)) => effort)?.0
+  efforts.min_by(((limb, effort)) => (limb == spared, effort))?.0
 }
 
 // The best ways through the notes up to and including `index`. The first has the best outlook.
@@ -148,6 +174,8 @@ fn Searcher.extended(
   index: Size,
   options: [Option],
   is_kept: Bool,
+  spared: Limb?,
+  guide_limb: Limb?,
 ) -> List<Way> {
   note = notes[index]
   next_ms = notes.get(index + 1)?.ms else note.ms
@@ -167,6 +195,7 @@ fn Searcher.extended(
       step: Step { previous: u16(previous), limb: none },
       spoiled,
       is_safe: way.is_safe and not is_kept,
+      is_guided: way.is_guided and guide_limb is none,
     }
 
     for Option { limb, strike, spoils, is_safe } in options {
@@ -175,9 +204,11 @@ fn Searcher.extended(
       var played = copy left_out
       played.position[Int(limb)] = u32(index)
       played.cost = way.cost.with_note(note, Int(strike) + move + stance)
+      if limb == spared { played.cost.by_spared += 1 }
       played.step.limb = limb
       played.spoiled = spoiled else spoils
       played.is_safe = way.is_safe and is_safe
+      played.is_guided = way.is_guided and limb == guide_limb
       keep_if_best(edit best, played)
     }
 
@@ -192,6 +223,10 @@ fn Searcher.extended(
     if not way.is_safe { risky += 1 }
     way.is_safe or risky <= @width / 2
   })
+
+  if extended.find_where(way => way.is_guided) is some(at) and at >= @width {
+    extended.swap(at, @width - 1)
+  }
 
   extended.truncate(@width)
   extended
@@ -225,10 +260,11 @@ fn keep_if_best(edit best: Map<Position, Way>, way: Way) {
   edit rival = best.get_or_insert(way.position, way)
 
   // The cheaper way has the same future, and is no worse for the marked notes and then the tune, so
-  // it's safe if either is.
-  is_safe = way.is_safe or rival.is_safe
+  // it's safe if either is. The same goes for being guided.
+  (is_safe, is_guided) = (way.is_safe or rival.is_safe, way.is_guided or rival.is_guided)
   if way.cost < rival.cost { rival = way }
   rival.is_safe = is_safe
+  rival.is_guided = is_guided
 }
 
 // The limbs that may have each note.

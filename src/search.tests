@@ -8,7 +8,7 @@ import ./varied
 fn searched(piece: Arrangement, width: Width = usual_width) -> List<Limb?> {
   prices = old_module.prices_for(piece)
   var searcher = Searcher(prices, piece.tower, width)
-  searcher.limbs_for(piece.notes)
+  searcher.limbs_for(piece.notes, spared: piece.spared)
 }
 
 fn labels(text: Str, width: Width = usual_width) -> Text {
@@ -45,8 +45,8 @@ test "a marked note that can't be played anyway doesn't hold a limb" {
 }
 
 // The unplayable notes that are marked, that are in the tune, all of them, those that aren't
-// doubles, and the effort, as her module prices them.
-fn score(piece: Arrangement, prices: Prices, limbs: [Limb?]) -> (Int, Int, Int, Int, Int) {
+// doubles, the spared limb's notes, and the effort, as her module prices them.
+fn score(piece: Arrangement, prices: Prices, limbs: [Limb?]) -> (Int, Int, Int, Int, Int, Int) {
   strokes = assignment.priced(prices, piece.tower, piece.notes, limbs)
   var marked = 0, tune = 0, doubles = 0
   for index, note in piece.notes {
@@ -57,7 +57,8 @@ fn score(piece: Arrangement, prices: Prices, limbs: [Limb?]) -> (Int, Int, Int, 
   }
 
   missed = assignment.unplayable(strokes)
-  (marked, tune, missed, missed - doubles, assignment.effort(strokes))
+  spared = strokes.count(stroke => stroke is not none and stroke?.limb == piece.spared)
+  (marked, tune, missed, missed - doubles, spared, assignment.effort(strokes))
 }
 
 fn expect_best_of_all(piece: Arrangement) {
@@ -144,8 +145,8 @@ test "a short passage whose markings clash loses no more notes than it has to" {
   set_time_limit(300s)
   piece = samples.clashing_piece(u64(each(0..100)))
   prices = old_module.prices_for(piece)
-  (marked, _, missed, _, _) = score(piece, prices, searched(piece))
-  (best_marked, _, best_missed, _, _) = score(piece, prices, searched(piece, width: 65_536))
+  (marked, _, missed, _, _, _) = score(piece, prices, searched(piece))
+  (best_marked, _, best_missed, _, _, _) = score(piece, prices, searched(piece, width: 65_536))
   expect (marked, missed) == (best_marked, best_missed)
 }
 
@@ -205,8 +206,46 @@ test "even the narrowest search does as well for the markings and the tune as wh
       if limb is some(it) { kept[index] = it }
     }
 
-    (marked, tune, _, _, _) = score(piece, prices, searcher.limbs_for(piece.notes, kept))
-    (kept_marked, kept_tune, _, _, _) = score(piece, prices, limbs)
+    (marked, tune, _, _, _, _) = score(piece, prices, searcher.limbs_for(piece.notes, kept))
+    (kept_marked, kept_tune, _, _, _, _) = score(piece, prices, limbs)
     expect (marked, tune) <= (kept_marked, kept_tune)
   }
+}
+
+expect labels("spare RH\n1 1 C6") == "LH"
+expect labels("spare RH\n1 1 C5 C6") == "LH RH"
+expect labels("spare RH\n1 1 C6:RH") == "RH"
+expect labels("spare LH\n1 1 G4 C6") == "RF RH"
+
+test "no assignment of a short piece spares a limb better than the search's" (
+  seed: u64,
+  spared: Limb,
+) {
+  set_time_limit(300s)
+  for drawn in [tuned.draw(seed, most_notes: 4), tuned.thick(seed, most_notes: 4)] {
+    expect_best_of_all(Arrangement { ..arrangement.read(drawn.text()), spared })
+  }
+}
+
+test "even the narrowest search does as well as its guide" (seed: u64, spared: Limb) {
+  set_time_limit(120s)
+  for drawn in [tuned.draw(seed), tuned.thick(seed)] {
+    piece = arrangement.read(drawn.text())
+    sore = Arrangement { ..piece, spared }
+    prices = old_module.prices_for(piece)
+    guide = searched(piece, width: 30)
+    for width in 1..=3 {
+      var searcher = Searcher(prices, piece.tower, width)
+      expect score(sore, prices, searcher.limbs_for(piece.notes, spared: spared, guide: guide[..]))
+        <= score(sore, prices, guide)
+    }
+  }
+}
+
+test "a note that was left out only gets the spared limb if no other is free" {
+  piece = arrangement.read("1 1 C6\n2 1 C5 C6")
+  prices = old_module.prices_for(piece)
+  var searcher = Searcher(prices, piece.tower)
+  limbs = searcher.filled_in(piece.notes, [none, :left_hand, none], _ => true, spared: :right_hand)
+  expect limbs.map(limb => limb?.label else "-").join(" ") == "LH LH RH"
 }
