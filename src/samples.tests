@@ -72,3 +72,19 @@ pub fn clashing_piece(seed: u64) -> Arrangement {
 
   arrangement.read(text)
 }
+
+// A tune with a few low notes under it, at a pace that the old split can usually play.
+pub fn flowing_text(seed: u64, chords: Int) -> Text {
+  var rng = random.new(seed), text = "tempo {40 + rng.below(60)}\n"
+  for eighth in 0..chords {
+    step = 5 + rng.below(9)
+    text.add("{eighth / 8} {eighth / 2 % 4 + 1}+{eighth % 2}/2 {natural(step + 7)}")
+    if rng.below(4) == 0 { text.add(" {natural(rng.below(7))}") }
+    text.add("\n")
+  }
+
+  text
+}
+
+// The natural that's this many above C3.
+fn natural(step: Int) -> Text { "{Char("CDEFGAB"[step % 7])}{3 + step / 7}" }

@@ -2,6 +2,8 @@
 //
 // All that the past does to later prices is through where each limb last struck, and when. So of
 // the ways that leave the limbs in the same position, only the easiest is followed further.
+part sparing
+
 import ./music { Limb, Note, Pitch, Tower }
 import ./old_module { Effort, Link, Prices }
 
@@ -56,6 +58,9 @@ data Way {
 // It's safe if it spoils no kept note.
 data Option { limb: Limb, strike: Effort, spoils: Size?, is_safe: Bool }
 
+// What a search is to do with the note at `index`.
+data Turn { index: Size, options: [Option], is_kept: Bool, spared: Limb?, guide_limb: Limb? }
+
 pub type Searcher {
   prices: read Prices,
   tower: read Tower,
@@ -85,16 +90,24 @@ pub fn Searcher.limbs_for(
   spared: Limb? = none,
   guide: [Limb?]? = none,
 ) -> List<Limb?> {
-  step = Step { previous: 0, limb: none }
-  start = Way { position: [none; 4], cost: Cost {}, step, is_guided: guide is not none }
-  var ways: List<Way> = [start], steps = List<List<Step>>()
+  var ways: List<Way> = [start(is_guided: guide is not none)], steps = List<List<Step>>()
   for index, options in @options(notes, kept) {
     guide_limb = if guide is some(limbs) { limbs[index] } else { none }
-    ways = @extended(ways, notes, index, options, is_kept: kept.has(index), spared, guide_limb)
+    turn = Turn { index, options, is_kept: kept.has(index), spared, guide_limb }
+    ways = @extended(ways, notes, turn)
     steps.push(ways.map(way => way.step))
   }
 
-  var limbs = List.filled<Limb?>(notes.size, none), at = 0
+  traced_back(steps, last: 0)
+}
+
+fn start(is_guided: Bool) -> Way {
+  Way { position: [none; 4], cost: Cost {}, step: Step { previous: 0, limb: none }, is_guided }
+}
+
+// The limbs of the way that's at `last` among the last note's steps.
+fn traced_back(steps: [List<Step>], last: Size) -> List<Limb?> {
+  var limbs = List.filled<Limb?>(steps.size, none), at = last
   for index, choices in reverse steps {
     limbs[index] = choices[at].limb
     at = choices[at].previous
@@ -166,20 +179,11 @@ fn Searcher.easiest_free(
   efforts.min_by(((limb, effort)) => (limb == spared, effort))?.0
 }
 
-// The best ways through the notes up to and including `index`. The first has the best outlook.
-fn Searcher.extended(
-  edit self,
-  ways: [Way],
-  notes: [Note],
-  index: Size,
-  options: [Option],
-  is_kept: Bool,
-  spared: Limb?,
-  guide_limb: Limb?,
-) -> List<Way> {
+// Offers each way that continues one of `ways` with the turn's note, played or left out.
+fn Searcher.continue_each(edit self, ways: [Way], notes: [Note], turn: Turn, offer: fn(Way)) {
+  index = turn.index
   note = notes[index]
   next_ms = notes.get(index + 1)?.ms else note.ms
-  var best = Map<Position, Way>()
   for previous, way in ways {
     var links = [free; 4], position = way.position
     for limb in Limb.all {
@@ -194,27 +198,32 @@ fn Searcher.extended(
       cost: way.cost.with_note(note, none),
       step: Step { previous: u16(previous), limb: none },
       spoiled,
-      is_safe: way.is_safe and not is_kept,
-      is_guided: way.is_guided and guide_limb is none,
+      is_safe: way.is_safe and not turn.is_kept,
+      is_guided: way.is_guided and turn.guide_limb is none,
     }
 
-    for Option { limb, strike, spoils, is_safe } in options {
+    for Option { limb, strike, spoils, is_safe } in turn.options {
       move = links[Int(limb)].move else continue
       stance = links[Int(limb.partner)].stance else continue
       var played = copy left_out
       played.position[Int(limb)] = u32(index)
       played.cost = way.cost.with_note(note, Int(strike) + move + stance)
-      if limb == spared { played.cost.by_spared += 1 }
+      if limb == turn.spared { played.cost.by_spared += 1 }
       played.step.limb = limb
       played.spoiled = spoiled else spoils
       played.is_safe = way.is_safe and is_safe
-      played.is_guided = way.is_guided and limb == guide_limb
-      keep_if_best(edit best, played)
+      played.is_guided = way.is_guided and limb == turn.guide_limb
+      offer(played)
     }
 
-    keep_if_best(edit best, left_out)
+    offer(left_out)
   }
+}
 
+// The best ways through the notes up to and including the turn's. The first has the best outlook.
+fn Searcher.extended(edit self, ways: [Way], notes: [Note], turn: Turn) -> List<Way> {
+  var best = Map<Position, Way>()
+  @continue_each(ways, notes, turn, way => keep_if_best(edit best, way))
   var extended = ranked(best.values(), notes)
 
   // A safe way always leads on to another, so it's enough to save half the room for them.
@@ -224,12 +233,14 @@ fn Searcher.extended(
     way.is_safe or risky <= @width / 2
   })
 
-  if extended.find_where(way => way.is_guided) is some(at) and at >= @width {
-    extended.swap(at, @width - 1)
-  }
-
-  extended.truncate(@width)
+  narrow(edit extended, @width)
   extended
+}
+
+// Keeps the first ways, and the guided one among them wherever it came.
+fn narrow(edit ways: List<Way>, width: Width) {
+  if ways.find_where(way => way.is_guided) is some(at) and at >= width { ways.swap(at, width - 1) }
+  ways.truncate(width)
 }
 
 // The ways that seem to lose the fewest marked notes may yet lose another, where two markings

@@ -249,3 +249,108 @@ test "a note that was left out only gets the spared limb if no other is free" {
   limbs = searcher.filled_in(piece.notes, [none, :left_hand, none], _ => true, spared: :right_hand)
   expect limbs.map(limb => limb?.label else "-").join(" ") == "LH LH RH"
 }
+
+fn route_of(piece: Arrangement, prices: Prices, limbs: [Limb?]) -> Route? {
+  (_, _, missed, _, by_spared, effort) = score(piece, prices, limbs)
+  if missed > 0 { none } else { Route { limbs, by_spared, effort } }
+}
+
+// The least effort of playing every note, for each count of notes that the spared limb may have. It
+// goes through every assignment, and only merges those whose limbs last struck the same notes.
+fn least_efforts(piece: Arrangement, prices: Prices) -> Map<Int, Int> {
+  rest_ms = prices.rest_ms()
+  var reached = Map<([Int; 4], Int), Int>()
+  reached[([-1; 4], 0)] = 0
+  for index, note in piece.notes {
+    var next = Map<([Int; 4], Int), Int>()
+    for limb in Limb.all {
+      if not piece.tower.allows(limb, note) { continue }
+      var efforts = Map<(Int, Int), Int?>()
+      for (latest, count), effort in reached {
+        pair = (latest[Int(limb)], latest[Int(limb.partner)])
+        if not efforts.has(pair) {
+          efforts[pair] = effort_after(piece, prices, index, limb, pair)
+        }
+
+        total = effort + (efforts[pair] else continue)
+        var moved = latest
+        moved[Int(limb)] = index
+        for edit at in moved {
+          if at >= 0 and note.ms - piece.notes[at].ms >= rest_ms { at = -1 }
+        }
+
+        edit least =
+          next.get_or_insert((moved, count + if limb == piece.spared { 1 } else { 0 }), total)
+        least = min(least, total)
+      }
+    }
+
+    reached = next
+  }
+
+  var by_count = Map<Int, Int>()
+  for (_, count), effort in reached {
+    by_count[count] = min(by_count.get(count) else effort, effort)
+  }
+
+  by_count
+}
+
+// `latest` has the index of the limb's latest note and of its partner's, or -1.
+fn effort_after(
+  piece: Arrangement,
+  prices: Prices,
+  index: Int,
+  limb: Limb,
+  latest: (Int, Int),
+) -> Int? {
+  note = piece.notes[index]
+  var effort = Int(prices.strike(limb, note.pitch))
+  if piece.notes.get(latest.0) is some(own) {
+    effort += try prices.link(limb, own.pitch, note.pitch, note.ms - own.ms).move
+  }
+
+  if piece.notes.get(latest.1) is some(other) {
+    effort += try prices.link(limb.partner, other.pitch, note.pitch, note.ms - other.ms).stance
+  }
+
+  effort
+}
+
+// Tries budgets from the least effort there is to that of sparing the limb most.
+fn expect_best_for_each_budget(text: Str, spared: Limb) {
+  piece = arrangement.read("spare {spared.label}\n{text}")
+  prices = old_module.prices_for(piece)
+  known = route_of(piece, prices, searched(arrangement.read(text))) else return
+  choices = least_efforts(piece, prices).map((count, effort) => (count, effort)).sorted()
+  var searcher = Searcher(prices, piece.tower)
+  unlimited = searcher.most_sparing(piece.notes, spared, known, budget: none)
+  expect (unlimited.by_spared, unlimited.effort) == choices[0]
+  for sixth in 0..=6 {
+    budget = known.effort + (choices[0].1 - known.effort) * sixth / 6
+    found = searcher.most_sparing(piece.notes, spared, known, budget)
+    expect route_of(piece, prices, found.limbs) == found
+    expect (found.by_spared, found.effort) == choices.filter(it => it.1 <= budget).first()
+  }
+}
+
+test "no assignment of a short phrase spares a limb more within a budget" (
+  seed: u64,
+  spared: Limb,
+) {
+  set_time_limit(300s)
+  expect_best_for_each_budget(samples.flowing_text(seed, chords: 8), spared)
+  expect_best_for_each_budget(varied.draw(seed, most_notes: 5).text, spared)
+}
+
+// The search can't promise this of every long phrase, so these are always the same ones.
+test "a budget is spent where it spares the most, in a long phrase" {
+  set_time_limit(300s)
+  expect_best_for_each_budget(samples.flowing_text(u64(each(0..2)), chords: 80), each(Limb.all))
+}
+
+test "a budget is spent in full where every bar is as good a bargain" {
+  set_time_limit(120s)
+  bars = List.filled_by(100, bar => "{bar} 1 C6\n{bar} 2 G5\n{bar} 3 E5\n{bar} 4 D5")
+  expect_best_for_each_budget("tempo 70\n{bars.join("\n")}", :right_hand)
+}
