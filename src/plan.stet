@@ -2,7 +2,7 @@
 // better than the old split, so the promises here don't depend on how well the search does.
 import ./arrangement { Arrangement }
 import ./assignment {
-  Stroke, effort, is_priced, keeps_rules, priced, unplayable, unplayable_in_tune,
+  Stroke, effort, is_priced, keeps_rules, played_by, priced, unplayable, unplayable_in_tune,
 }
 import ./body
 import ./chords
@@ -12,7 +12,7 @@ import ./rules {
   all_keep_rules, beats, each_phrase_improves, flagged, improves, is_break, is_no_harder, is_phrase,
   is_playable, loses_at_most, loses_no_more, marked_flagged, tune_flagged, undoubled_flagged,
 }
-import ./search { Cost, Searcher, Width }
+import ./search { Cost, Route, Searcher, Width }
 
 // Each list has one item for each note.
 pub data Plan {
@@ -34,11 +34,12 @@ spec fn has_old_split(plan: Plan, tower: Tower, notes: [Note]) -> Bool {
 
 // No marked note is flagged, or there's no unmarked one to blame. Or else the marked notes were
 // assigned by themselves, as a piece of their own would be, and that flagged at least as many.
-spec fn spares_marked(notes: [Note], chosen: [Stroke?]) -> Bool {
+spec fn spares_marked(notes: [Note], chosen: [Stroke?], spared: Limb?) -> Bool {
   marked_flagged(notes, chosen) == 0
     or notes.all(note => note.marking is not none)
-    or any assign(notes: marked) returned alone {
-      chords.differ_only_in_role(marked, notes.filter(note => note.marking is not none))
+    or any assign(notes: marked, spared: same) returned alone {
+      same == spared
+        and chords.differ_only_in_role(marked, notes.filter(note => note.marking is not none))
         and marked_flagged(notes, chosen) <= flagged(alone.chosen)
     }
 }
@@ -46,12 +47,13 @@ spec fn spares_marked(notes: [Note], chosen: [Stroke?]) -> Bool {
 // No tune note is flagged, or there's no unmarked accompaniment to blame. Or else the other notes
 // were assigned by themselves, and that flagged more marked notes, or as many and no fewer of the
 // tune.
-spec fn spares_tune(notes: [Note], chosen: [Stroke?]) -> Bool {
+spec fn spares_tune(notes: [Note], chosen: [Stroke?], spared: Limb?) -> Bool {
   kept = notes.filter(note => note.marking is not none or note.role == :tune)
   tune_flagged(notes, chosen) == 0
     or notes.all(note => note.marking is not none or note.role == :tune)
-    or any assign(notes: fewer) returned alone {
-      chords.differ_only_in_role(fewer, kept)
+    or any assign(notes: fewer, spared: same) returned alone {
+      same == spared
+        and chords.differ_only_in_role(fewer, kept)
         and loses_at_most(
           notes,
           chosen,
@@ -61,12 +63,17 @@ spec fn spares_tune(notes: [Note], chosen: [Stroke?]) -> Bool {
     }
 }
 
-spec fn each_phrase_spares_essentials(notes: [Note], rest_ms: Int, chosen: [Stroke?]) -> Bool {
+spec fn each_phrase_spares_essentials(
+  notes: [Note],
+  rest_ms: Int,
+  chosen: [Stroke?],
+  spared: Limb?,
+) -> Bool {
   every start in 0..chosen.size {
     every end in start + 1..=chosen.size {
       if is_phrase(notes, rest_ms, start, end) {
-        spares_marked(notes[start..end], chosen[start..end])
-          and spares_tune(notes[start..end], chosen[start..end])
+        spares_marked(notes[start..end], chosen[start..end], spared)
+          and spares_tune(notes[start..end], chosen[start..end], spared)
       }
     }
   }
@@ -92,8 +99,8 @@ pub fn make(piece: Arrangement, width: Width = search.usual_width) -> Plan {
   claim if succeeds { is_no_harder(result.chosen, result.split) }
   claim if succeeds {
     any Prices.rest_ms(_) returned rest_ms {
-      each_phrase_improves(piece.notes, rest_ms, result.chosen, result.split)
-        and each_phrase_spares_essentials(piece.notes, rest_ms, result.chosen)
+      each_phrase_improves(piece.notes, rest_ms, result.chosen, result.split, piece.spared)
+        and each_phrase_spares_essentials(piece.notes, rest_ms, result.chosen, piece.spared)
     }
   }
 
@@ -125,7 +132,7 @@ pub fn make(piece: Arrangement, width: Width = search.usual_width) -> Plan {
 
   prices = old_module.prices_for(piece)
   var searcher = Searcher(prices, piece.tower, width)
-  plan = assign(edit searcher, prices, piece.tower, piece.notes)
+  plan = assign(edit searcher, prices, piece.tower, piece.notes, piece.spared)
 
   // The phrases were priced apart, which is only right if a rest frees every limb, as it should.
   limbs = plan.chosen.map(stroke => stroke?.limb)
@@ -142,7 +149,13 @@ pub fn make(piece: Arrangement, width: Width = search.usual_width) -> Plan {
   plan
 }
 
-fn assign(edit searcher: Searcher, prices: Prices, tower: Tower, notes: [Note]) -> Plan {
+fn assign(
+  edit searcher: Searcher,
+  prices: Prices,
+  tower: Tower,
+  notes: [Note],
+  spared: Limb?,
+) -> Plan {
   claim if succeeds {
     result.notes == notes
       and all_keep_rules(tower, notes, result.chosen)
@@ -152,8 +165,8 @@ fn assign(edit searcher: Searcher, prices: Prices, tower: Tower, notes: [Note]) 
   claim if succeeds { has_old_split(result, tower, notes) }
   claim if succeeds {
     any Prices.rest_ms(_) returned rest_ms {
-      each_phrase_improves(notes, rest_ms, result.chosen, result.split)
-        and each_phrase_spares_essentials(notes, rest_ms, result.chosen)
+      each_phrase_improves(notes, rest_ms, result.chosen, result.split, spared)
+        and each_phrase_spares_essentials(notes, rest_ms, result.chosen, spared)
     }
   }
 
@@ -165,20 +178,26 @@ fn assign(edit searcher: Searcher, prices: Prices, tower: Tower, notes: [Note]) 
     // The claims hold of the phrases that are done.
     invariant chosen.size == start and start <= notes.size and is_no_harder(chosen, split[..start])
     invariant is_break(notes, rest_ms, start)
-      and each_phrase_improves(notes, rest_ms, chosen, split)
-    invariant each_phrase_spares_essentials(notes, rest_ms, chosen)
+      and each_phrase_improves(notes, rest_ms, chosen, split, spared)
+    invariant each_phrase_spares_essentials(notes, rest_ms, chosen, spared)
 
     // Whichever assignment wins a phrase, it came from `priced`.
     invariant every i in 0..start { keeps_rules(tower, notes[i], chosen[i]) }
 
     end = phrase_end(notes, start, rest_ms)
-    chosen.extend(assign_phrase(edit searcher, prices, tower, notes[start..end], split[start..end]))
+    (phrase, its_split) = (notes[start..end], split[start..end])
+    chosen.extend(match spared {
+      none => assign_phrase(edit searcher, prices, tower, phrase, its_split)
+      some(limb) => assign_phrase_sparing(edit searcher, prices, tower, phrase, its_split, limb)
+    })
+
     start = end
   }
 
   Plan { notes, split_limbs, split, chosen }
 }
 
+// The phrase's assignment when no limb is spared.
 fn assign_phrase(
   edit searcher: Searcher,
   prices: Prices,
@@ -188,22 +207,24 @@ fn assign_phrase(
 ) -> List<Stroke?> {
   proved require all_keep_rules(tower, notes, split)
   claim if succeeds {
-    all_keep_rules(tower, notes, result) and improves(notes, result, split)
+    all_keep_rules(tower, notes, result) and improves(notes, result, split, spared: none)
   }
 
-  claim if succeeds { spares_marked(notes, result) and spares_tune(notes, result) }
+  claim if succeeds {
+    spares_marked(notes, result, spared: none) and spares_tune(notes, result, spared: none)
+  }
 
   if notes.all(note => note.role != :tune) {
-    return improved(edit searcher, prices, tower, notes, split)
+    return improved(edit searcher, prices, tower, notes, split, spared: none)
   }
 
   // The tune changes which ways the search follows, even where no note has to go. So she starts
   // from the limbs that she'd have had without it.
   plain = chords.without_tune(notes)
-  usual = improved(edit searcher, prices, tower, plain, split)
+  usual = improved(edit searcher, prices, tower, plain, split, spared: none)
   if unplayable(usual) == 0 {
     // Only effort can decide between two that flag nothing, with a tune or without.
-    prove improves(notes, usual, split) by {
+    prove improves(notes, usual, split, spared: none) by {
       rules.nothing_flagged(notes, usual)
       rules.nothing_flagged(notes, split)
       rules.nothing_flagged(plain, usual)
@@ -214,8 +235,82 @@ fn assign_phrase(
     return usual
   }
 
-  rival = if is_better(notes, usual, split) { usual } else { split }
-  improved(edit searcher, prices, tower, notes, rival)
+  rival = if is_better(notes, usual, split, spared: none) { usual } else { split }
+  improved(edit searcher, prices, tower, notes, rival, spared: none)
+}
+
+// Starts from the assignment that she'd have had without sparing the limb, so it costs her no note.
+fn assign_phrase_sparing(
+  edit searcher: Searcher,
+  prices: Prices,
+  tower: Tower,
+  notes: [Note],
+  split: [Stroke?],
+  spared: Limb,
+) -> List<Stroke?> {
+  proved require all_keep_rules(tower, notes, split)
+
+  if notes.all(note => note.role != :tune) {
+    unspared = assign_phrase(edit searcher, prices, tower, notes, split)
+    return with_limb_spared(edit searcher, prices, tower, notes, split, unspared, spared)
+  }
+
+  // Here too, naming the tune changes nothing where no note has to go.
+  plain = chords.without_tune(notes)
+  plain_unspared = assign_phrase(edit searcher, prices, tower, plain, split)
+  usual = with_limb_spared(edit searcher, prices, tower, plain, split, plain_unspared, spared)
+  if unplayable(usual) == 0 { return usual }
+
+  unspared = assign_phrase(edit searcher, prices, tower, notes, split)
+  found = if is_better(notes, unspared, usual, spared) { unspared } else { usual }
+  with_limb_spared(edit searcher, prices, tower, notes, split, found, spared)
+}
+
+// Returns the better of `found` and the old split, unless it finds something better than both.
+fn with_limb_spared(
+  edit searcher: Searcher,
+  prices: Prices,
+  tower: Tower,
+  notes: [Note],
+  split: [Stroke?],
+  found: [Stroke?],
+  spared: Limb,
+) -> List<Stroke?> {
+  proved require all_keep_rules(tower, notes, split) and all_keep_rules(tower, notes, found)
+
+  // A phrase that she could play with the old split never takes more effort than that did.
+  budget = if unplayable(split) == 0 { some(effort(split)) } else { none }
+  rival = if is_better(notes, found, split, spared) { found } else { split }
+  if unplayable(rival) == 0 {
+    return with_every_note(edit searcher, prices, tower, notes, rival, spared, budget)
+  }
+
+  best = improved(edit searcher, prices, tower, notes, rival, spared)
+  if unplayable(best) > 0 { return best }
+
+  // Now and then, this search saves the last note that the other one missed. These limbs then stand
+  // whatever tune she names, and a tune may save that note too. So they had better be the best.
+  var widest = Searcher(prices, tower, search.most_width)
+  with_every_note(edit widest, prices, tower, notes, best, spared, budget)
+}
+
+// `rival` plays every note, within the budget. This returns it unless it finds something better.
+fn with_every_note(
+  edit searcher: Searcher,
+  prices: Prices,
+  tower: Tower,
+  notes: [Note],
+  rival: [Stroke?],
+  spared: Limb,
+  budget: Int?,
+) -> List<Stroke?> {
+  proved require all_keep_rules(tower, notes, rival)
+
+  limbs = rival.map(stroke => stroke?.limb)
+  known = Route { limbs, by_spared: played_by(spared, rival), effort: effort(rival) }
+  searched = priced(prices, tower, notes, searcher.most_sparing(notes, spared, known, budget).limbs)
+  if budget is some(most) and effort(searched) > most { return rival }
+  if is_better(notes, searched, rival, spared) { searched } else { rival }
 }
 
 // Searches the phrase, and returns `rival` unless it finds something better.
@@ -225,31 +320,38 @@ fn improved(
   tower: Tower,
   notes: [Note],
   rival: [Stroke?],
+  spared: Limb?,
 ) -> List<Stroke?> {
   proved require all_keep_rules(tower, notes, rival)
+  proved require spared is none or not is_playable(rival)
   claim if succeeds {
-    all_keep_rules(tower, notes, result) and improves(notes, result, rival)
+    all_keep_rules(tower, notes, result) and improves(notes, result, rival, spared)
   }
 
-  claim if succeeds { spares_marked(notes, result) and spares_tune(notes, result) }
+  claim if succeeds {
+    spares_marked(notes, result, spared) and spares_tune(notes, result, spared)
+  }
 
-  searched = priced(prices, tower, notes, searcher.limbs_for(notes))
-  best = if is_better(notes, searched, rival) { searched } else { rival }
+  // Where a limb is spared, the rival has already been searched for, and is hard to match unguided.
+  rival_limbs = rival.map(stroke => stroke?.limb)
+  guide = if spared is none { none } else { some(rival_limbs[..]) }
+  searched = priced(prices, tower, notes, searcher.limbs_for(notes, spared: spared, guide: guide))
+  best = if is_better(notes, searched, rival, spared) { searched } else { rival }
 
   // An unmarked note can only be to blame if there is one, and a marked note or a tune note is
   // flagged.
   if losses(notes, best) == (0, 0) or notes.all(note => note.marking is not none) {
-    return with_free_limbs_used(edit searcher, prices, tower, notes, best)
+    return with_free_limbs_used(edit searcher, prices, tower, notes, best, spared)
   }
 
-  var alone = by_itself(edit searcher, prices, tower, notes, :marked)
+  var alone = by_itself(edit searcher, prices, tower, notes, :marked, spared)
   if notes.any(note => note.role == :tune) and not notes.all(note => note.is_essential()) {
-    with_tune = by_itself(edit searcher, prices, tower, notes, :essential)
-    if is_better(notes, with_tune, alone) { alone = with_tune }
+    with_tune = by_itself(edit searcher, prices, tower, notes, :essential, spared)
+    if is_better(notes, with_tune, alone, spared) { alone = with_tune }
   }
 
-  saved = with_essentials_saved(edit searcher, prices, tower, notes, best, alone)
-  with_free_limbs_used(edit searcher, prices, tower, notes, saved)
+  saved = with_essentials_saved(edit searcher, prices, tower, notes, best, alone, spared)
+  with_free_limbs_used(edit searcher, prices, tower, notes, saved, spared)
 }
 
 // Whatever the search has missed, no note stays flagged while a limb is free for it.
@@ -259,16 +361,17 @@ fn with_free_limbs_used(
   tower: Tower,
   notes: [Note],
   found: [Stroke?],
+  spared: Limb?,
 ) -> List<Stroke?> {
   proved require all_keep_rules(tower, notes, found)
   claim if succeeds {
-    all_keep_rules(tower, notes, result) and improves(notes, result, found)
+    all_keep_rules(tower, notes, result) and improves(notes, result, found, spared)
   }
 
   if unplayable(found) == 0 { return found }
-  limbs = searcher.filled_in(notes, found.map(stroke => stroke?.limb), _ => true)
+  limbs = searcher.filled_in(notes, found.map(stroke => stroke?.limb), _ => true, spared)
   filled = priced(prices, tower, notes, limbs)
-  if is_better(notes, filled, found) { filled } else { found }
+  if is_better(notes, filled, found, spared) { filled } else { found }
 }
 
 // Some of a phrase's notes, which the others mustn't crowd out.
@@ -288,12 +391,14 @@ fn by_itself(
   tower: Tower,
   notes: [Note],
   group: Group,
+  spared: Limb?,
 ) -> List<Stroke?> {
   claim if succeeds { all_keep_rules(tower, notes, result) }
   claim if succeeds {
     kept = notes.filter(note => group.has(note))
-    any assign(notes: fewer) returned alone {
-      chords.differ_only_in_role(fewer, kept)
+    any assign(notes: fewer, spared: same) returned alone {
+      same == spared
+        and chords.differ_only_in_role(fewer, kept)
         and marked_flagged(notes, result) == marked_flagged(kept, alone.chosen)
         and (if group == :marked {
           marked_flagged(notes, result) == flagged(alone.chosen)
@@ -305,7 +410,7 @@ fn by_itself(
 
   // Among fewer notes, others may be the tune or be doubles.
   fewer = chords.with_roles(tower, notes.filter(note => group.has(note)))
-  alone = assign(edit searcher, prices, tower, fewer)
+  alone = assign(edit searcher, prices, tower, fewer, spared)
   among_others(tower, notes, group, alone.chosen)
 }
 
@@ -360,6 +465,7 @@ fn with_essentials_saved(
   notes: [Note],
   found: [Stroke?],
   alone: [Stroke?],
+  spared: Limb?,
 ) -> List<Stroke?> {
   proved require all_keep_rules(tower, notes, found) and all_keep_rules(tower, notes, alone)
   claim if succeeds { all_keep_rules(tower, notes, result) }
@@ -375,8 +481,8 @@ fn with_essentials_saved(
 
     if losses(notes, bare) < losses(notes, best) {
       kept = played(notes, bare, :essential)
-      searched = priced(prices, tower, notes, searcher.limbs_for(notes, kept))
-      best = if is_better(notes, searched, bare) { searched } else { bare }
+      searched = priced(prices, tower, notes, searcher.limbs_for(notes, kept, spared))
+      best = if is_better(notes, searched, bare, spared) { searched } else { bare }
     }
 
     bare = with_room_made(edit searcher, prices, tower, notes, best)
@@ -437,20 +543,21 @@ fn phrase_end(notes: [Note], start: Size, rest_ms: Int) -> Size {
 }
 
 // A tie isn't better, so she doesn't relearn a phrase for nothing.
-fn is_better(notes: [Note], searched: [Stroke?], rival: [Stroke?]) -> Bool {
+fn is_better(notes: [Note], searched: [Stroke?], rival: [Stroke?], spared: Limb?) -> Bool {
   proved require searched.size == notes.size and rival.size == notes.size
-  claim result == beats(notes, searched, rival)
-  claim if result { is_no_harder(searched, rival) }
+  claim result == beats(notes, searched, rival, spared)
+  claim if result and spared is none { is_no_harder(searched, rival) }
 
-  cost(notes, searched) < cost(notes, rival)
+  cost(notes, searched, spared) < cost(notes, rival, spared)
 }
 
-fn cost(notes: [Note], strokes: [Stroke?]) -> Cost {
+fn cost(notes: [Note], strokes: [Stroke?], spared: Limb?) -> Cost {
   Cost {
     marked_left_out: u32(marked_left_out(notes, strokes)),
     tune_left_out: u32(unplayable_in_tune(notes, strokes)),
     left_out: u32(unplayable(strokes)),
     undoubled_left_out: u32(undoubled_left_out(notes, strokes)),
+    by_spared: u32(played_by(spared, strokes)),
     effort: effort(strokes),
   }
 }

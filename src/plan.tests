@@ -275,3 +275,61 @@ test "leaving out the unmarked accompaniment wouldn't free a limb for a flagged 
     }
   }
 }
+
+// The four counts, the notes that the limb plays, and the effort.
+fn sparing_score(notes: [Note], strokes: [Stroke?], indexes: [Int], spared: Limb) -> List<Int> {
+  (marked, tune, missed, undoubled, points) = score(notes, strokes, indexes)
+  [marked, tune, missed, undoubled, indexes.count(i => strokes[i]?.limb == spared), points]
+}
+
+fn expect_sparing_costs_nothing(piece: Arrangement, spared: Limb, width: Width) {
+  (usual, plan) = (make(piece, width), make(Arrangement { ..piece, spared }, width))
+  expect plan.split == usual.split and plan.split_limbs == usual.split_limbs
+  for phrase in phrases(piece) {
+    sore = sparing_score(plan.notes, plan.chosen, phrase, spared)
+    split = sparing_score(plan.notes, plan.split, phrase, spared)
+    expect sore <= sparing_score(plan.notes, usual.chosen, phrase, spared)
+    expect sore < split or phrase.all(i => plan.chosen[i] == plan.split[i])
+    if phrase.all(i => plan.split[i] is not none) {
+      expect phrase.all(i => plan.chosen[i] is not none) and sore[5] <= split[5]
+    }
+  }
+}
+
+test "sparing a limb costs no note, and no more effort than a playable old split" (
+  seed: u64,
+  spared: Limb,
+  width: Narrow,
+) {
+  set_time_limit(300s)
+  for text in [tuned.draw(seed).text(), tuned.thick(seed).text(), samples.flowing_text(seed, 30)] {
+    expect_sparing_costs_nothing(arrangement.read(text), spared, width)
+  }
+}
+
+// Tries every assignment of a piece that's one phrase, at her module's prices.
+fn expect_best_sparing(piece: Arrangement, spared: Limb) {
+  [phrase] = phrases(piece) else return
+  plan = make(Arrangement { ..piece, spared })
+  prices = old_module.prices_for(piece)
+  found = sparing_score(plan.notes, plan.chosen, phrase, spared)
+  for code in 0..5.pow(phrase.size) {
+    limbs = phrase.map(i => Limb.all.get(code / 5.pow(i) % 5))
+    if phrase.any(i => limbs[i] is some(limb) and not piece.tower.allows(limb, piece.notes[i])) {
+      continue
+    }
+
+    other = priced(prices, piece.tower, piece.notes, limbs)
+    if unplayable(plan.split) == 0 and effort(other) > effort(plan.split) { continue }
+    expect found <= sparing_score(plan.notes, other, phrase, spared)
+  }
+}
+
+test "no assignment of a short phrase that keeps the rules spares a limb better" (
+  seed: u64,
+  spared: Limb,
+) {
+  set_time_limit(300s)
+  expect_best_sparing(arrangement.read(samples.flowing_text(seed, chords: 3)), spared)
+  expect_best_sparing(arrangement.read(tuned.thick(seed, most_notes: 5).text()), spared)
+}

@@ -1,7 +1,7 @@
 // The terms in which plan.stet states its claims. They share no code with the planning that they
 // judge, so that one slip can't change both.
 import ./assignment { Stroke, keeps_rules }
-import ./music { Note, Tower }
+import ./music { Limb, Note, Tower }
 
 pub spec fn all_keep_rules(tower: Tower, notes: [Note], strokes: [Stroke?]) -> Bool {
   strokes.size == notes.size
@@ -31,6 +31,10 @@ pub spec fn undoubled_flagged(notes: [Note], strokes: [Stroke?]) -> Int {
     .count(i => notes[i].role != :double and strokes[i] is none)
 }
 
+pub spec fn struck_by(limb: Limb?, strokes: [Stroke?]) -> Int {
+  strokes.count(each => each is some(it) and it.limb == limb)
+}
+
 pub proof fn one_more_stroke(notes: [Note], strokes: [Stroke?], stroke: Stroke?) {
   require strokes.size < notes.size
 
@@ -55,8 +59,9 @@ pub spec fn is_no_harder(chosen: [Stroke?], split: [Stroke?]) -> Bool {
 }
 
 // It flags fewer marked notes, or failing that fewer tune notes, or fewer notes, or fewer that
-// aren't doubles, or failing all that takes less effort.
-pub spec fn beats(notes: [Note], strokes: [Stroke?], rival: [Stroke?]) -> Bool {
+// aren't doubles. Failing all that, it gives the spared limb fewer notes, or else takes less
+// effort.
+pub spec fn beats(notes: [Note], strokes: [Stroke?], rival: [Stroke?], spared: Limb?) -> Bool {
   (marked, rival_marked) = (marked_flagged(notes, strokes), marked_flagged(notes, rival))
   if marked != rival_marked { return marked < rival_marked }
   (tune, rival_tune) = (tune_flagged(notes, strokes), tune_flagged(notes, rival))
@@ -64,6 +69,8 @@ pub spec fn beats(notes: [Note], strokes: [Stroke?], rival: [Stroke?]) -> Bool {
   if flagged(strokes) != flagged(rival) { return flagged(strokes) < flagged(rival) }
   (single, rival_single) = (undoubled_flagged(notes, strokes), undoubled_flagged(notes, rival))
   if single != rival_single { return single < rival_single }
+  (sore, rival_sore) = (struck_by(spared, strokes), struck_by(spared, rival))
+  if sore != rival_sore { return sore < rival_sore }
   points(strokes) < points(rival)
 }
 
@@ -91,8 +98,8 @@ pub spec fn is_phrase(notes: [Note], rest_ms: Int, start: Int, end: Int) -> Bool
 
 // A phrase keeps the old split unless it gets something strictly better. And whatever "better"
 // comes to mean, a phrase that she could play stays playable, with no more effort.
-pub spec fn improves(notes: [Note], chosen: [Stroke?], split: [Stroke?]) -> Bool {
-  (chosen == split or beats(notes, chosen, split)) and is_no_harder(chosen, split)
+pub spec fn improves(notes: [Note], chosen: [Stroke?], split: [Stroke?], spared: Limb?) -> Bool {
+  (chosen == split or beats(notes, chosen, split, spared)) and is_no_harder(chosen, split)
 }
 
 // That holds of every phrase that has been assigned.
@@ -101,11 +108,12 @@ pub spec fn each_phrase_improves(
   rest_ms: Int,
   chosen: [Stroke?],
   split: [Stroke?],
+  spared: Limb?,
 ) -> Bool {
   chosen.size <= split.size and every start in 0..chosen.size {
     every end in start + 1..=chosen.size {
       if is_phrase(notes, rest_ms, start, end) {
-        improves(notes[start..end], chosen[start..end], split[start..end])
+        improves(notes[start..end], chosen[start..end], split[start..end], spared)
       }
     }
   }

@@ -10,6 +10,7 @@ import ./old_module { Effort, Link, Prices }
 // How many positions are followed from one note to the next.
 pub type Width = Int where 1 <= it <= 65_536
 pub const usual_width = 1000
+pub const most_width = 65_536
 
 // Compared in this order, so no effort is saved by leaving a note out, and a marked note goes last.
 // The counts are narrow, like a Position's indexes, since the search spends its time moving ways.
