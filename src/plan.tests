@@ -1,5 +1,5 @@
 import ./samples { Sample }
-import ./tuned
+import ./tuned { Tuned }
 import ./varied { Measures }
 
 fn labels(strokes: [Stroke?]) -> Text { strokes.map(each => each?.limb.label else "-").join(" ") }
@@ -156,37 +156,40 @@ test "leaving out the unmarked notes wouldn't make room for a marked one that's 
   width: Narrow,
 ) {
   set_time_limit(300s)
-  for piece in hard_pieces(seed) {
-    plan = make(piece, width)
-    prices = old_module.prices_for(piece)
-    missed = flagged_markings(plan)
-    for wanted in missed {
-      limbs = List.filled_by(piece.notes.size, i => if i != wanted and missed.has(i) {
-        none
-      } else {
-        piece.notes[i].marking
-      })
+  for piece in hard_pieces(seed) { expect_no_room_for_marked(piece, width) }
+}
 
-      strokes = priced(prices, piece.tower, piece.notes, limbs)
-      expect unplayable(strokes) > limbs.count(limb => limb is none)
-    }
+fn expect_no_room_for_marked(piece: Arrangement, width: Width) {
+  plan = make(piece, width)
+  prices = old_module.prices_for(piece)
+  missed = flagged_markings(plan)
+  for wanted in missed {
+    limbs = List.filled_by(piece.notes.size, i => if i != wanted and missed.has(i) {
+      none
+    } else {
+      piece.notes[i].marking
+    })
+
+    strokes = priced(prices, piece.tower, piece.notes, limbs)
+    expect unplayable(strokes) > limbs.count(limb => limb is none)
   }
 }
 
 // Her module is asked about each limb for each flagged note, with all the other limbs as they are.
 test "no limb is free for a note that's flagged" (seed: u64, width: Narrow) {
   set_time_limit(300s)
-  for piece in hard_pieces(seed) {
-    plan = make(piece, width)
-    prices = old_module.prices_for(piece)
-    for index, stroke in plan.chosen {
-      if stroke is not none { continue }
-      for limb in Limb.all {
-        var limbs = plan.chosen.map(each => each?.limb)
-        limbs[index] = limb
-        expect unplayable(priced(prices, piece.tower, piece.notes, limbs))
-          >= unplayable(plan.chosen)
-      }
+  for piece in hard_pieces(seed) { expect_no_free_limb(piece, width) }
+}
+
+fn expect_no_free_limb(piece: Arrangement, width: Width) {
+  plan = make(piece, width)
+  prices = old_module.prices_for(piece)
+  for index, stroke in plan.chosen {
+    if stroke is not none { continue }
+    for limb in Limb.all {
+      var limbs = plan.chosen.map(each => each?.limb)
+      limbs[index] = limb
+      expect unplayable(priced(prices, piece.tower, piece.notes, limbs)) >= unplayable(plan.chosen)
     }
   }
 }
@@ -208,16 +211,19 @@ test "naming the tune changes a phrase only if it had a note flagged, and then f
   width: Narrow,
 ) {
   set_time_limit(300s)
-  for drawn in [tuned.draw(seed), tuned.thick(seed)] {
-    piece = arrangement.read(drawn.text())
-    plan = make(piece, width)
-    usual = make(arrangement.read(drawn.text_without_tune()), width)
-    expect plan.split == usual.split and plan.split_limbs == usual.split_limbs
-    for phrase in phrases(piece) {
-      if phrase.all(i => plan.chosen[i] == usual.chosen[i]) { continue }
-      expect phrase.any(i => usual.chosen[i] is none) and phrase.any(i => drawn.notes[i].is_tune)
-      expect score(plan.notes, plan.chosen, phrase) < score(plan.notes, usual.chosen, phrase)
-    }
+  for drawn in [tuned.draw(seed), tuned.thick(seed)] { expect_tune_only_helps(drawn, width) }
+}
+
+fn expect_tune_only_helps(drawn: Tuned, width: Width) {
+  piece = arrangement.read(drawn.text())
+  plan = make(piece, width)
+  usual = make(arrangement.read(drawn.text_without_tune()), width)
+  expect plan.split == usual.split and plan.split_limbs == usual.split_limbs
+  for phrase in phrases(piece) {
+    if phrase.all(i => plan.chosen[i] == usual.chosen[i]) { continue }
+    expect phrase.any(i => usual.chosen[i] is none) and phrase.any(i => drawn.notes[i].is_tune)
+    expect sparing_score(plan.notes, plan.chosen, phrase, piece.spared)
+      < sparing_score(plan.notes, usual.chosen, phrase, piece.spared)
   }
 }
 
@@ -233,21 +239,25 @@ test "no more tune notes are flagged than with the unmarked accompaniment taken 
   width: Narrow,
 ) {
   set_time_limit(300s)
-  for drawn in [tuned.draw(seed), tuned.thick(seed)] {
-    (marked, tune) = lost(drawn.text(), width)
-    (marked_alone, tune_alone) =
-      lost(drawn.text_with(note => note.is_tune or note.written.marking is not none), width)
-    expect tune <= tune_alone or marked < marked_alone
-  }
+  for drawn in [tuned.draw(seed), tuned.thick(seed)] { expect_tune_kept(drawn, width) }
+}
+
+fn expect_tune_kept(drawn: Tuned, width: Width) {
+  (marked, tune) = lost(drawn.text(), width)
+  (marked_alone, tune_alone) =
+    lost(drawn.text_with(note => note.is_tune or note.written.marking is not none), width)
+  expect tune <= tune_alone or marked < marked_alone
 }
 
 // With the unmarked notes taken out, the setting makes other notes the tune.
 test "no marked note gives way to the tune" (seed: u64, width: Narrow) {
   set_time_limit(300s)
-  for drawn in [tuned.draw(seed), tuned.thick(seed)] {
-    expect lost(drawn.text(), width).0
-      <= lost(drawn.text_with(note => note.written.marking is not none), width).0
-  }
+  for drawn in [tuned.draw(seed), tuned.thick(seed)] { expect_marked_kept(drawn, width) }
+}
+
+fn expect_marked_kept(drawn: Tuned, width: Width) {
+  expect lost(drawn.text(), width).0
+    <= lost(drawn.text_with(note => note.written.marking is not none), width).0
 }
 
 test "leaving out the unmarked accompaniment wouldn't free a limb for a flagged tune note" (
@@ -255,31 +265,34 @@ test "leaving out the unmarked accompaniment wouldn't free a limb for a flagged 
   width: Narrow,
 ) {
   set_time_limit(300s)
-  for drawn in [tuned.draw(seed), tuned.thick(seed)] {
-    piece = arrangement.read(drawn.text())
-    plan = make(piece, width)
-    prices = old_module.prices_for(piece)
-    var limbs = plan.chosen.map(stroke => stroke?.limb)
-    for index, note in drawn.notes {
-      if not note.is_tune and note.written.marking is none { limbs[index] = none }
-    }
+  for drawn in [tuned.draw(seed), tuned.thick(seed)] { expect_no_room_for_tune(drawn, width) }
+}
 
-    for index, note in drawn.notes {
-      if not note.is_tune or limbs[index] is not none { continue }
-      for limb in Limb.all {
-        var tried = copy limbs
-        tried[index] = limb
-        expect unplayable(priced(prices, piece.tower, piece.notes, tried))
-          >= limbs.count(it => it is none)
-      }
+fn expect_no_room_for_tune(drawn: Tuned, width: Width) {
+  piece = arrangement.read(drawn.text())
+  plan = make(piece, width)
+  prices = old_module.prices_for(piece)
+  var limbs = plan.chosen.map(stroke => stroke?.limb)
+  for index, note in drawn.notes {
+    if not note.is_tune and note.written.marking is none { limbs[index] = none }
+  }
+
+  for index, note in drawn.notes {
+    if not note.is_tune or limbs[index] is not none { continue }
+    for limb in Limb.all {
+      var tried = copy limbs
+      tried[index] = limb
+      expect unplayable(priced(prices, piece.tower, piece.notes, tried))
+        >= limbs.count(it => it is none)
     }
   }
 }
 
 // The four counts, the notes that the limb plays, and the effort.
-fn sparing_score(notes: [Note], strokes: [Stroke?], indexes: [Int], spared: Limb) -> List<Int> {
+fn sparing_score(notes: [Note], strokes: [Stroke?], indexes: [Int], spared: Limb?) -> List<Int> {
   (marked, tune, missed, undoubled, points) = score(notes, strokes, indexes)
-  [marked, tune, missed, undoubled, indexes.count(i => strokes[i]?.limb == spared), points]
+  played = indexes.count(i => strokes[i] is not none and strokes[i]?.limb == spared)
+  [marked, tune, missed, undoubled, played, points]
 }
 
 fn expect_sparing_costs_nothing(piece: Arrangement, spared: Limb, width: Width) {
@@ -332,4 +345,56 @@ test "no assignment of a short phrase that keeps the rules spares a limb better"
   set_time_limit(300s)
   expect_best_sparing(arrangement.read(samples.flowing_text(seed, chords: 3)), spared)
   expect_best_sparing(arrangement.read(tuned.thick(seed, most_notes: 5).text()), spared)
+}
+
+fn sore_pieces(seed: u64, spared: Limb) -> List<Tuned> {
+  [
+    tuned.draw(seed, most_notes: 25).sparing(spared),
+    tuned.thick(seed, most_notes: 25).sparing(spared),
+  ]
+}
+
+test "with a limb spared, marked notes and the tune still give way to nothing less" (
+  seed: u64,
+  spared: Limb,
+  width: Narrow,
+) {
+  set_time_limit(300s)
+  for drawn in sore_pieces(seed, spared) {
+    expect_marked_kept(drawn, width)
+    expect_tune_kept(drawn, width)
+  }
+}
+
+test "with a limb spared, no note is flagged that there's room for" (
+  seed: u64,
+  spared: Limb,
+  width: Narrow,
+) {
+  set_time_limit(300s)
+  for drawn in sore_pieces(seed, spared) {
+    expect_no_free_limb(arrangement.read(drawn.text()), width)
+    expect_no_room_for_marked(arrangement.read(drawn.text()), width)
+    expect_no_room_for_tune(drawn, width)
+  }
+}
+
+test "with a limb spared, naming the tune still only helps a phrase that had a note flagged" (
+  seed: u64,
+  spared: Limb,
+  width: Narrow,
+) {
+  set_time_limit(300s)
+  for drawn in sore_pieces(seed, spared) { expect_tune_only_helps(drawn, width) }
+}
+
+test "a spared limb's partners don't go too far, too fast or too far across" (
+  seed: u64,
+  spared: Limb,
+  width: Narrow,
+) {
+  set_time_limit(120s)
+  drawn = varied.draw(seed)
+  piece = arrangement.read("spare {spared.label}\n{drawn.text}")
+  expect_possible(make(piece, width), drawn.hands, drawn.feet)
 }

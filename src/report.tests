@@ -225,3 +225,12 @@ test "the scores' last column counts the notes that the spared limb plays" {
     Unplayable notes add no effort, so playing more of them can raise the score.
     """
 }
+
+test "what's printed about the spared limb agrees with the notes" (seed: u64, spared: Limb) {
+  set_time_limit(120s)
+  parts = printed_words(tuned.draw(seed, most_notes: 20).sparing(spared).text())
+  (rows, totals) = (parts[0][1..], parts[1])
+  expect totals[0].last_items(2).join(" ") == "by {spared.label}"
+  expect totals[1].last() == "{rows.count(row => row[5] == spared.label)}"
+  expect totals[2].last() == "{rows.count(row => row[3] == spared.label)}"
+}

@@ -24,6 +24,10 @@ pub fn Tuned.text_without_tune(self) -> Text {
   "{@settings}\n{@notes.map(note => line(note.written, false)).join("\n")}"
 }
 
+pub fn Tuned.sparing(self, limb: Limb) -> Tuned {
+  Tuned { ..self, settings: "{@settings}\nspare {limb.label}" }
+}
+
 fn line(note: Written, has_star: Bool) -> Text {
   marking = if note.marking is some(limb) { ":{limb.label}" } else { "" }
   "{note.bar} {note.beat} {note.name}{if has_star { "*" } else { "" }}{marking}"
