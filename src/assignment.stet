@@ -88,5 +88,7 @@ pub fn unplayable_in_tune(notes: [Note], strokes: [Stroke?]) -> Int {
 
 // How many notes the limb plays, which is none at all if there's no limb.
 pub fn played_by(limb: Limb?, strokes: [Stroke?]) -> Int {
+  claim result == rules.struck_by(limb, strokes)
+
   strokes.count(each => each is some(it) and it.limb == limb)
 }

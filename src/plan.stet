@@ -9,8 +9,9 @@ import ./chords
 import ./music { Limb, Note, Tower }
 import ./old_module { OldModule, Prices }
 import ./rules {
-  all_keep_rules, beats, each_phrase_improves, flagged, improves, is_break, is_no_harder, is_phrase,
-  is_playable, loses_at_most, loses_no_more, marked_flagged, tune_flagged, undoubled_flagged,
+  all_keep_rules, beats, each_phrase_improves, flagged, improves, is_break, is_no_harder,
+  is_no_loss, is_phrase, is_playable, loses_at_most, loses_no_more, marked_flagged, tune_flagged,
+  undoubled_flagged,
 }
 import ./search { Cost, Route, Searcher, Width }
 
@@ -79,6 +80,32 @@ spec fn each_phrase_spares_essentials(
   }
 }
 
+// The phrase was also assigned with no limb spared, and sparing one lost nothing against that. If
+// no note is flagged, that may have been without its tune.
+spec fn costs_no_note(notes: [Note], split: [Stroke?], chosen: [Stroke?], spared: Limb) -> Bool {
+  any assign_phrase(notes: asked, split: same) returned unspared {
+    (asked == notes or (is_playable(chosen) and asked == chords.without_tune(notes)))
+      and same == split
+      and is_no_loss(notes, chosen, unspared, spared)
+  }
+}
+
+spec fn sparing_costs_no_phrase_a_note(
+  notes: [Note],
+  rest_ms: Int,
+  chosen: [Stroke?],
+  split: [Stroke?],
+  spared: Limb?,
+) -> Bool {
+  chosen.size <= split.size and every start in 0..chosen.size {
+    every end in start + 1..=chosen.size {
+      if spared is some(limb) and is_phrase(notes, rest_ms, start, end) {
+        costs_no_note(notes[start..end], split[start..end], chosen[start..end], limb)
+      }
+    }
+  }
+}
+
 pub fn make(piece: Arrangement, width: Width = search.usual_width) -> Plan {
   // Every note comes back as it was, with one stroke or none.
   claim if succeeds {
@@ -101,6 +128,9 @@ pub fn make(piece: Arrangement, width: Width = search.usual_width) -> Plan {
     any Prices.rest_ms(_) returned rest_ms {
       each_phrase_improves(piece.notes, rest_ms, result.chosen, result.split, piece.spared)
         and each_phrase_spares_essentials(piece.notes, rest_ms, result.chosen, piece.spared)
+        and sparing_costs_no_phrase_a_note(
+          piece.notes, rest_ms, result.chosen, result.split, piece.spared,
+        )
     }
   }
 
@@ -167,6 +197,7 @@ fn assign(
     any Prices.rest_ms(_) returned rest_ms {
       each_phrase_improves(notes, rest_ms, result.chosen, result.split, spared)
         and each_phrase_spares_essentials(notes, rest_ms, result.chosen, spared)
+        and sparing_costs_no_phrase_a_note(notes, rest_ms, result.chosen, result.split, spared)
     }
   }
 
@@ -180,6 +211,7 @@ fn assign(
     invariant is_break(notes, rest_ms, start)
       and each_phrase_improves(notes, rest_ms, chosen, split, spared)
     invariant each_phrase_spares_essentials(notes, rest_ms, chosen, spared)
+    invariant sparing_costs_no_phrase_a_note(notes, rest_ms, chosen, split, spared)
 
     // Whichever assignment wins a phrase, it came from `priced`.
     invariant every i in 0..start { keeps_rules(tower, notes[i], chosen[i]) }
@@ -249,6 +281,15 @@ fn assign_phrase_sparing(
   spared: Limb,
 ) -> List<Stroke?> {
   proved require all_keep_rules(tower, notes, split)
+  claim if succeeds {
+    all_keep_rules(tower, notes, result) and improves(notes, result, split, spared)
+  }
+
+  claim if succeeds {
+    spares_marked(notes, result, spared) and spares_tune(notes, result, spared)
+  }
+
+  claim if succeeds { costs_no_note(notes, split, result, spared) }
 
   if notes.all(note => note.role != :tune) {
     unspared = assign_phrase(edit searcher, prices, tower, notes, split)
@@ -259,7 +300,11 @@ fn assign_phrase_sparing(
   plain = chords.without_tune(notes)
   plain_unspared = assign_phrase(edit searcher, prices, tower, plain, split)
   usual = with_limb_spared(edit searcher, prices, tower, plain, split, plain_unspared, spared)
-  if unplayable(usual) == 0 { return usual }
+  if unplayable(usual) == 0 {
+    proof rules.roles_are_moot(notes, plain, usual, split, spared)
+    proof rules.roles_are_moot(notes, plain, usual, plain_unspared, spared)
+    return usual
+  }
 
   unspared = assign_phrase(edit searcher, prices, tower, notes, split)
   found = if is_better(notes, unspared, usual, spared) { unspared } else { usual }
@@ -277,6 +322,16 @@ fn with_limb_spared(
   spared: Limb,
 ) -> List<Stroke?> {
   proved require all_keep_rules(tower, notes, split) and all_keep_rules(tower, notes, found)
+  proved require is_no_harder(found, split)
+  claim if succeeds {
+    all_keep_rules(tower, notes, result) and improves(notes, result, split, spared)
+  }
+
+  claim if succeeds {
+    spares_marked(notes, result, spared) and spares_tune(notes, result, spared)
+  }
+
+  claim if succeeds { is_no_loss(notes, result, found, spared) }
 
   // A phrase that she could play with the old split never takes more effort than that did.
   budget = if unplayable(split) == 0 { some(effort(split)) } else { none }
@@ -304,7 +359,13 @@ fn with_every_note(
   spared: Limb,
   budget: Int?,
 ) -> List<Stroke?> {
-  proved require all_keep_rules(tower, notes, rival)
+  proved require all_keep_rules(tower, notes, rival) and is_playable(rival)
+  claim if succeeds { all_keep_rules(tower, notes, result) and is_playable(result) }
+  claim if succeeds {
+    result == rival
+      or (beats(notes, result, rival, spared)
+        and (budget is none or budget is some(most) and effort(result) <= most))
+  }
 
   limbs = rival.map(stroke => stroke?.limb)
   known = Route { limbs, by_spared: played_by(spared, rival), effort: effort(rival) }

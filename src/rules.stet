@@ -74,6 +74,40 @@ pub spec fn beats(notes: [Note], strokes: [Stroke?], rival: [Stroke?], spared: L
   points(strokes) < points(rival)
 }
 
+spec fn four_counts(notes: [Note], strokes: [Stroke?]) -> (Int, Int, Int, Int) {
+  (
+    marked_flagged(notes, strokes),
+    tune_flagged(notes, strokes),
+    flagged(strokes),
+    undoubled_flagged(notes, strokes),
+  )
+}
+
+// It does better in the four counts, or the same in them with no more notes for the sore limb.
+pub spec fn is_no_loss(notes: [Note], strokes: [Stroke?], unspared: [Stroke?], sore: Limb) -> Bool {
+  four_counts(notes, strokes) < four_counts(notes, unspared)
+    or (four_counts(notes, strokes) == four_counts(notes, unspared)
+      and struck_by(sore, strokes) <= struck_by(sore, unspared))
+}
+
+// An assignment that flags nothing compares with any other in the same way, whatever the tune is.
+pub proof fn roles_are_moot(
+  notes: [Note],
+  others: [Note],
+  strokes: [Stroke?],
+  rival: [Stroke?],
+  spared: Limb,
+) {
+  require is_playable(strokes)
+  claim beats(notes, strokes, rival, spared) == beats(others, strokes, rival, spared)
+  claim is_no_loss(notes, strokes, rival, spared) == is_no_loss(others, strokes, rival, spared)
+
+  nothing_flagged(notes, strokes)
+  nothing_flagged(notes, rival)
+  nothing_flagged(others, strokes)
+  nothing_flagged(others, rival)
+}
+
 // It flags fewer marked notes than `marked`, or as many and no more tune notes than `tune`.
 pub spec fn loses_at_most(notes: [Note], strokes: [Stroke?], marked: Int, tune: Int) -> Bool {
   marked_flagged(notes, strokes) < marked
