@@ -398,3 +398,14 @@ test "a spared limb's partners don't go too far, too fast or too far across" (
   piece = arrangement.read("spare {spared.label}\n{drawn.text}")
   expect_possible(make(piece, width), drawn.hands, drawn.feet)
 }
+
+// At this width, the search loses a note unless she names the tune or spares the fist.
+test "a limb plays no more for being spared where that and the tune each save the last note" {
+  notes = "tempo 150\n1 1 F#3* E5\n1 1.5 C6*\n1 2.25 F3 C#4 D#5*"
+  (piece, plain) = (arrangement.read(notes), arrangement.read(notes.replace("*", "")))
+  expect unplayable(make(plain, width: 2).chosen) > 0
+  expect unplayable(make(piece, width: 2).chosen) == 0
+  expect_sparing_costs_nothing(piece, :right_hand, width: 2)
+  expect make(Arrangement { ..piece, spared: :right_hand }, width: 2).chosen
+    == make(Arrangement { ..plain, spared: :right_hand }, width: 2).chosen
+}
