@@ -50,14 +50,14 @@ data Way {
   position: Position,
   cost: Cost,
   step: Step,
-  spoiled: Size? = none,
+  spoiled: u32? = none,
   is_safe: Bool = true,
   is_guided: Bool,
 }
 
 // A limb that may have a note, the price of the stroke itself, and a marked note that it spoils.
 // It's safe if it spoils no kept note.
-data Option { limb: Limb, strike: Effort, spoils: Size?, is_safe: Bool }
+data Option { limb: Limb, strike: Effort, spoils: u32?, is_safe: Bool }
 
 // What a search is to do with the note at `index`.
 data Turn { index: Size, options: [Option], is_kept: Bool, spared: Limb?, guide_limb: Limb? }
@@ -193,7 +193,7 @@ fn Searcher.continue_each(edit self, ways: [Way], notes: [Note], turn: Turn, off
       if next_ms - notes[latest].ms >= @rest_ms { position[Int(limb)] = none }
     }
 
-    spoiled = if way.spoiled == index { none } else { way.spoiled }
+    spoiled = if way.spoiled == u32(index) { none } else { way.spoiled }
     left_out = Way {
       position,
       cost: way.cost.with_note(note, none),
@@ -289,7 +289,7 @@ fn Searcher.options(edit self, notes: [Note], kept: Map<Size, Limb>) -> List<Lis
       options[index].push(Option {
         limb,
         strike: @prices.strike(limb, note.pitch),
-        spoils: @spoiled(limb, note, notes, next_marked),
+        spoils: @spoiled(limb, note, notes, next_marked).map(at => u32(at)),
         is_safe: @spoiled(limb, note, notes, next_kept) is none,
       })
 
