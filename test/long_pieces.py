@@ -35,9 +35,10 @@ def compose(count, tempo, step, pitches_at, marked_share):
     return notes
 
 
-def run(notes, tempo, hand_speed, tune="none"):
+def run(notes, tempo, hand_speed, tune="none", spared=None):
     """Returns the rows of the note list, the scores and the demanding bars."""
     lines = [" ".join(note.written) + (f":{note.marking}" if note.marking else "") for note in notes]
+    lines += [f"spare {spared}"] if spared else []
     random.shuffle(lines)
     text = "\n".join([f"tempo {tempo}", f"limit {LIMIT}", f"hands speed {hand_speed}", f"tune {tune}", *lines])
     done = subprocess.run([os.environ["PROGRAM"]], input=text, text=True, capture_output=True, check=True)
@@ -53,17 +54,29 @@ def tune_flagged(rows):
     return sum(row[3] == "-" and "tune," in row for row in rows)
 
 
-def check(notes, tempo, hand_speed=carillon.HER_HANDS.speed, tune="none"):
+def standing(rows, spared):
+    """The four counts, and the notes that the spared limb plays."""
+    flagged = [row for row in rows if row[3] == "-"]
+    undoubled = sum("double," not in row for row in flagged)
+    return marked_flagged(rows), tune_flagged(rows), len(flagged), undoubled, sum(row[3] == spared for row in rows)
+
+
+def check(notes, tempo, hand_speed=carillon.HER_HANDS.speed, tune="none", spared=None):
     """Returns the (effort, unplayable) of the old split and of the new assignment."""
-    rows, scores, demanding = run(notes, tempo, hand_speed, tune)
-    alone, _, _ = run([note for note in notes if note.marking], tempo, hand_speed, tune)
+    rows, scores, demanding = run(notes, tempo, hand_speed, tune, spared)
+    alone, _, _ = run([note for note in notes if note.marking], tempo, hand_speed, tune, spared)
     assert marked_flagged(rows) <= marked_flagged(alone), (marked_flagged(rows), marked_flagged(alone))
 
     if tune == "top":
         tops = set({note.ms: note.pitch for note in notes}.items())
         assert [row[6:7] in (["tune"], ["tune,"]) for row in rows] == [note[:2] in tops for note in notes]
-        bare, _, _ = run([note for note in notes if note.marking or note[:2] in tops], tempo, hand_speed, tune)
+        bare, _, _ = run([note for note in notes if note.marking or note[:2] in tops], tempo, hand_speed, tune, spared)
         assert tune_flagged(rows) <= tune_flagged(bare) or marked_flagged(rows) < marked_flagged(bare)
+
+    if spared:
+        unspared, _, _ = run(notes, tempo, hand_speed, tune)
+        assert standing(rows, spared) <= standing(unspared, spared)
+        assert int(scores.splitlines()[2].split()[-1]) == standing(rows, spared)[-1]
 
     assert [row[:3] for row in rows] == [note.written for note in notes]
     for note, row in zip(notes, rows):
@@ -122,3 +135,10 @@ check(compose(500, 100, 1, anything, 0.1), 100, hand_speed=1)
 check(compose(2000, 70, 1, anything, 0.1), 70, tune="top")
 check(compose(500, 7500, 1, anything, 0.1), 7500, tune="top")
 check(compose(500, 100, 1, anything, 0), 100, hand_speed=1, tune="top")
+
+# With a limb to spare. The right fist could rest more than the old split's effort allows, so nearly
+# all of that is spent.
+(old_effort, old_missed), (new_effort, new_missed) = check(compose(15_000, 90, 2, tune_and_bass, 0), 90, spared="RH")
+assert old_missed == new_missed == 0 and old_effort - 200 < new_effort <= old_effort
+check(compose(1000, 70, 1, anything, 0.1), 70, tune="top", spared="LH")
+check(compose(300, 100, 1, anything, 0.1), 100, hand_speed=1, spared="RF")
