@@ -29,6 +29,7 @@
 - The quick search is enough, with the limit that README.md gives: in a thick, fast passage it can miss the least effort or the fewest notes for a spared limb, or flag a note that other limbs for its neighbors would have saved.
 - Where marked notes clash and either could go, the rest of that order decides, so it needn't be the one that goes when the unmarked notes are taken out.
 - Naming the tune changes a phrase's limbs only for something strictly better in that order.
+- If sparing a limb saves a phrase's last flagged note, rule 12 has those limbs stand whatever the tune, so they're searched for among 65,536 positions. Only a phrase with more ways than that to play every note could set rule 12 against the second half of rule 13, and then rule 12 wins.
 - A chord is the notes whose times round down to the same millisecond. If those lie on both sides of a bar line, each note goes by the `tune` setting of its own bar.
 - A marked note, or one that the tower lacks, can be a double. The chord's lowest note is the lowest that's written, even if the tower lacks it.
 - Each phrase keeps the old split unless the search does strictly better there.

@@ -39,6 +39,7 @@ A line of notes has a bar, a beat and one or more pitches, as in `12 2.5 C3 F#4 
 | `tempo 96`, `tempo 72 from 9` | Beats a minute, from the start or from a bar | 60 |
 | `beats 3`, `beats 2 from 9` | Beats in a bar | 4 |
 | `tune top`, `tune bottom C3-B4 from 9` | Which note of each chord is [the tune](#the-tune) | `none` |
+| `spare LH` | A hand or foot [to spare](#sparing-a-limb), for the whole piece | No limb is spared |
 | `bells Bb2 C3-C7` | The tower's bells | `C3 D3-C7` |
 | `pedals C3-A4` | Those that have pedals. `pedals` alone means none, and a pitch that isn't in `bells` is ignored | `C3 D3-G4` |
 | `hands reach 1100`, `feet reach 700` | How far apart the pair can strike, in mm | 1150, 800 |
@@ -65,7 +66,7 @@ When notes have to go, naming the tune has the chords thinned around it. A chord
 
 The other notes are accompaniment. In a chord that has a tune note, one of them is a *double* if it's whole octaves away from a tune note or a lower note of that chord, and the tower has that other note's bell. The chord's lowest note is never a double. Doubles depend on the notes as written, whichever get played.
 
-The best assignment of a phrase flags the fewest marked notes, then the fewest tune notes, then the fewest notes, then the fewest that aren't doubles, and then takes the least effort. So several accompaniment notes may go to save one tune note, but a marked note never does. A phrase that has nothing flagged without a tune keeps exactly those limbs.
+The best assignment of a phrase flags the fewest marked notes, then the fewest tune notes, then the fewest notes, then the fewest that aren't doubles. After those four counts, it takes the least effort, unless [a limb is spared](#sparing-a-limb). So several accompaniment notes may go to save one tune note, but a marked note never does. A phrase that has nothing flagged without a tune keeps exactly those limbs.
 
     $ printf 'tune top\n1 1 C3 C5 G5 C6\n1 2 G3 B4 D5* G5\n1 3 A4 E5 D7\n' | out/bells
     bar  beat  note  limb  effort  old  remarks
@@ -89,7 +90,29 @@ The best assignment of a phrase flags the fewest marked notes, then the fewest t
     Too demanding:
       bar 1: 3 unplayable notes (1 in the tune)
 
-A tune note's remarks begin with `tune`, and a flagged double's with `double`. If any note is in the tune, the scores' last column says how many of the unplayable notes are, and so does a demanding bar that flags any.
+A tune note's remarks begin with `tune`, and a flagged double's with `double`. If any note is in the tune, a column of the scores says how many of the unplayable notes are, and so does a demanding bar that flags any.
+
+## Sparing a limb
+`spare LH` rests a sore hand or foot for the whole piece. It names exactly one of `LH`, `RH`, `LF` and `RF`, on any line. Any other form is refused, and so is a second `spare`, even for the same limb.
+
+Which notes have to go is still settled first, by the four counts above. Among a phrase's assignments that are equal in those, the best gives the spared limb the fewest notes, and then takes the least effort. So the sore limb still plays a note that's marked for it, or that would otherwise be lost. A phrase keeps the old split unless something is strictly better in that order.
+
+    $ printf 'spare LH\ntempo 80\n1 1 C4\n1 2 G4\n1 3 B4\n1 4 C5\n' | out/bells
+    bar  beat  note  limb  effort  old  remarks
+      1  1     C4    RF        18  LH   pedal for baton
+      1  2     G4    RH        13  LH   other hand
+      1  3     B4    RH        21  LH   other hand
+      1  4     C5    RH        16  RH
+
+                    effort  unplayable  by LH
+    old split           78           0      3
+    new assignment      68           0      0
+
+    No bar is too demanding.
+
+Without `spare`, the left fist would play two of these, for an effort of 49. The scores' last column says how many notes the spared limb plays, and doesn't count unplayable ones.
+
+**A phrase that she could play with the old split never takes more effort than that did,** even to spare a limb. There the limb is spared as far as the old split's effort allows, which may be not at all. With `spare RH`, a lone C6 stays with the right fist, which takes 10 where the left would take 18. She can still move it by marking it `C6:LH`.
 
 ## What's proved
 When the command succeeds, what it printed is the report on the assignment that it made for the arrangement that it read. These hold of that assignment and the notes as they were read, whatever the search and her module answer:
@@ -98,15 +121,16 @@ When the command succeeds, what it printed is the report on the assignment that 
 - Every pedal that her module is told of has a bell.
 - A marked note is never given to another limb.
 - The old split is the one that her module gave for these notes, at the prices that it gave for this tower and these measurements. It's unplayable at a note only if the limb has no key for it, goes against her marking, or gets no price.
-- If the old split plays every note of a phrase, so does the new assignment, with no more effort, whatever happens in other phrases. The same goes for the whole piece.
-- Each phrase keeps the old split, unless it gets something strictly better in the order above: marked notes, tune notes, all notes, those that aren't doubles, effort.
-- Where a phrase has unmarked notes and flags a marked one, the command has also assigned that phrase's marked notes by themselves, and the final assignment flags no more of them than that did.
-- Where a phrase has unmarked accompaniment and flags a tune note, the command has also assigned that phrase without that accompaniment. The final assignment flags fewer marked notes than that did, or as many and no more tune notes.
+- If the old split plays every note of a phrase, so does the new assignment, with no more effort, whatever happens in other phrases and whichever limb is spared. The same goes for the whole piece.
+- Each phrase keeps the old split, unless it gets something strictly better in the order above: marked notes, tune notes, all notes, those that aren't doubles, the spared limb's notes, effort.
+- With `spare`, the command has also assigned each phrase without it. The final assignment does better than that in the four counts, or the same with no more notes for the spared limb. Where it flags nothing, that other assignment may have been made without the phrase's tune.
+- Where a phrase has unmarked notes and flags a marked one, the command has also assigned that phrase's marked notes by themselves, sparing the same limb if any, and the final assignment flags no more of them than that did.
+- Where a phrase has unmarked accompaniment and flags a tune note, the command has also assigned that phrase without that accompaniment, sparing the same limb if any. The final assignment flags fewer marked notes than that did, or as many and no more tune notes.
 - The list of demanding bars has each bar with an unplayable note or more effort a second than her limit, once and with the right figures, its flagged tune notes among them, and no other bar. Finding a bar's tempo and meter is only tested.
 
 Within one chord, the tune and the doubles are proved to follow the rules above, given each note's star or setting. Finding the chords, and the setting for each note, is only tested.
 
-The proofs stop at the reading of the text, the wording of the report, and her module, which also says how long a rest must be to end a phrase. They don't show that the command succeeds, or that the search ever improves on the old split.
+The proofs stop at the reading of the text, the wording of the report, and her module, which also says how long a rest must be to end a phrase. They don't show that the command succeeds, or that the search ever improves on the old split or spares a limb a single note.
 
 ## What's checked on every run
 These depend on her module, so the command checks them, and prints no assignment if one fails. It's proved that no assignment gets past them unchecked.
@@ -115,7 +139,7 @@ These depend on her module, so the command checks them, and prints no assignment
 - Her module's prices and measurements are whole numbers, and each time it splits or prices a list of notes, it gives one answer for each.
 
 ## What's only tested
-The generated pieces vary the tower, her measurements, the pitches, and the tempo, meter and tune from bar to bar.
+The generated pieces vary the tower, her measurements, the pitches, the limb to spare, and the tempo, meter and tune from bar to bar.
 - Reading the arrangement, and writing the notes, the scores and the demanding bars as text.
 - That two ways of writing the same bells, with the same pedals among them, get the same answer, and that a phrase ends at a rest of a second, or of the time to cross the batons or the pedals that have bells if that's longer.
 - That a note's time is exact until it's rounded down to a millisecond, through any changes of tempo and meter, so that repeating a setting changes nothing.
@@ -124,8 +148,10 @@ The generated pieces vary the tower, her measurements, the pitches, and the temp
 - That no more marked notes are flagged than in a second run with the unmarked notes taken out of the piece. The proof above covers one run, so it leaves out that the second would assign each phrase's marked notes in the same way. It's also only tested that leaving out the unmarked notes wouldn't make room for a marked one that's flagged.
 - That no more tune notes are flagged than in a second run with the unmarked accompaniment taken out, unless fewer marked notes are. Here too the proof covers one run. It's also only tested that leaving out that accompaniment wouldn't free a limb for a flagged tune note.
 - That naming the tune changes only a phrase that has a tune note and had a note flagged, and then for the better, and that a piece with no tune note prints the same as one that says nothing of a tune.
+- That sparing a limb does no worse than a second run without `spare`, in the four counts and then in that limb's notes. The proof covers one run, and leaves out the tune where nothing is flagged. NOTES.md has the one case in which the limb's notes aren't guaranteed.
+- That a limb is spared as much as it can be. On generated phrases of up to five notes, the answer matches the best of all assignments. Within a budget of effort it matches an exact search, on short generated phrases and on a few of 100 to 400 notes. In a long or thick phrase, the limb may get a note that it could have been spared.
 - That no note is flagged while a limb is free for it, with every other note played as it's printed.
 - That the search finds a good answer. On generated phrases of up to five notes, it matches the best of all assignments, and on a hundred passages of fourteen notes, many with markings that clash, it flags no more than it has to. It follows 1,000 positions from note to note, so in a thick, fast passage it can miss the least effort, or flag a note that could have been saved by changing the limbs of others.
 
 ## Time and memory
-A piece of 3,000 notes takes 2 or 3 seconds, and one of 50,000 about 20 seconds and 170 MB. If it's far too thick and fast to play, and has to be searched again, 50,000 notes can take a minute and 270 MB. A phrase that has a tune and loses notes is searched with and without its tune, which takes two or three times as long, and little more memory.
+A piece of 3,000 notes takes 2 or 3 seconds, and one of 50,000 about 20 seconds and 170 MB. If it's far too thick and fast to play, and has to be searched again, 50,000 notes can take a minute and 270 MB. A phrase that has a tune and loses notes is searched with and without its tune, which takes two or three times as long, and little more memory. Sparing a limb takes two or three times as long again: 50,000 notes that are far too thick, with a tune, took 72 seconds. Where the old split's effort limits the sparing, it can take twice the memory, and in a very fast phrase nine times as long.
