@@ -115,22 +115,25 @@ Without `spare`, the left fist would play two of these, for an effort of 49. The
 **A phrase that she could play with the old split never takes more effort than that did,** even to spare a limb. There the limb is spared as far as the old split's effort allows, which may be not at all. With `spare RH`, a lone C6 stays with the right fist, which takes 10 where the left would take 18. She can still move it by marking it `C6:LH`.
 
 ## What's proved
-When the command succeeds, what it printed is the report on the assignment that it made for the arrangement that it read. These hold of that assignment and the notes as they were read, whatever the search and her module answer:
+When the command succeeds, it has read the arrangement, made an assignment, and printed its report on that assignment. These hold of the notes as they were read, whatever the search and her module answer. A *phrase* runs from one long rest to the next, and her module says how long that is.
 - Every note comes back unchanged, with one limb or flagged as unplayable.
 - A foot is only given a bell that has a pedal, and no limb is given a bell that the tower lacks.
 - Every pedal that her module is told of has a bell.
 - A marked note is never given to another limb.
-- The old split is the one that her module gave for these notes, at the prices that it gave for this tower and these measurements. It's unplayable at a note only if the limb has no key for it, goes against her marking, or gets no price.
-- If the old split plays every note of a phrase, so does the new assignment, with no more effort, whatever happens in other phrases and whichever limb is spared. The same goes for the whole piece.
-- Each phrase keeps the old split, unless it gets something strictly better in the order above: marked notes, tune notes, all notes, those that aren't doubles, the spared limb's notes, effort.
-- With `spare`, the command has also assigned each phrase without it. The final assignment does better than that in the four counts, or the same with no more notes for the spared limb. Where it flags nothing, that other assignment may have been made without the phrase's tune.
-- Where a phrase has unmarked notes and flags a marked one, the command has also assigned that phrase's marked notes by themselves, sparing the same limb if any, and the final assignment flags no more of them than that did.
-- Where a phrase has unmarked accompaniment and flags a tune note, the command has also assigned that phrase without that accompaniment, sparing the same limb if any. The final assignment flags fewer marked notes than that did, or as many and no more tune notes.
-- The list of demanding bars has each bar with an unplayable note or more effort a second than her limit, once and with the right figures, its flagged tune notes among them, and no other bar. Finding a bar's tempo and meter is only tested.
+- The old split and its prices are her module's, for these notes, this tower and these measurements. It's unplayable at a note only if the limb has no key for it, goes against her marking, or gets no price.
+- If the old split plays every note of a phrase, so does the new assignment, with no more effort, even when a limb is spared. The same goes for the whole piece.
+- Each phrase keeps the old split, unless it gets something strictly better. That means, in this order: fewer marked notes flagged, fewer tune notes, fewer notes, fewer that aren't doubles, fewer notes for the spared limb, less effort.
+- The list of demanding bars has each bar with an unplayable note or more effort a second than her limit, once and with the right figures, and no other bar. Finding a bar's tempo and meter is only tested.
+- Given a chord and each note's star or setting, the tune and the doubles follow the rules above. Finding the chords and the settings, and passing the answer on to the notes, are only tested.
 
-Within one chord, the tune and the doubles are proved to follow the rules above, given each note's star or setting. Finding the chords, and the setting for each note, is only tested.
+Three more rules compare a phrase with a trial assignment of it, which the command makes in the same run wherever the rule could be broken:
+- **Marked notes don't give way to unmarked ones.** No more of them are flagged than in a trial of the marked notes alone.
+- **The tune doesn't give way to unmarked accompaniment.** No more tune notes are flagged than in a trial without that accompaniment, unless fewer marked notes are flagged in return.
+- **Sparing a limb costs no note.** The phrase does no worse in the four counts than in a trial without `spare`. If it does the same, the spared limb plays no more notes. Where no note is flagged in the end, the trial may have ignored the tune.
 
-The proofs stop at the reading of the text, the wording of the report, and her module, which also says how long a rest must be to end a phrase. They don't show that the command succeeds, or that the search ever improves on the old split or spares a limb a single note.
+It isn't proved that a trial has the same tune and the same answer as she'd get by editing the piece and running the command again. Comparisons with a second run are only tested.
+
+The proofs don't cover reading the text, her module, or writing the report, which includes adding up the scores. They don't show that the command succeeds, that a flagged note really had to go, or that the search ever improves on the old split or spares a limb a single note.
 
 ## What's checked on every run
 These depend on her module, so the command checks them, and prints no assignment if one fails. It's proved that no assignment gets past them unchecked.
@@ -145,10 +148,10 @@ The generated pieces vary the tower, her measurements, the pitches, the limb to 
 - That a note's time is exact until it's rounded down to a millisecond, through any changes of tempo and meter, so that repeating a setting changes nothing.
 - Her module, the Python that passes calls to it, and that its answers pass the checks above.
 - That her feet never cross, and her hands cross by no more than a quarter of her reach, beyond what the other could have moved since its note.
-- That no more marked notes are flagged than in a second run with the unmarked notes taken out of the piece. The proof above covers one run, so it leaves out that the second would assign each phrase's marked notes in the same way. It's also only tested that leaving out the unmarked notes wouldn't make room for a marked one that's flagged.
-- That no more tune notes are flagged than in a second run with the unmarked accompaniment taken out, unless fewer marked notes are. Here too the proof covers one run. It's also only tested that leaving out that accompaniment wouldn't free a limb for a flagged tune note.
+- That no more marked notes are flagged than in a second run with the unmarked notes taken out of the piece. It's also only tested that leaving out the unmarked notes wouldn't make room for a marked one that's flagged.
+- That no more tune notes are flagged than in a second run with the unmarked accompaniment taken out, unless fewer marked notes are. It's also only tested that leaving out that accompaniment wouldn't free a limb for a flagged tune note.
 - That naming the tune changes only a phrase that has a tune note and had a note flagged, and then for the better, and that a piece with no tune note prints the same as one that says nothing of a tune.
-- That sparing a limb does no worse than a second run without `spare`, in the four counts and then in that limb's notes. The proof covers one run, and leaves out the tune where nothing is flagged. NOTES.md has the one case in which the limb's notes aren't guaranteed.
+- That sparing a limb does no worse than a second run without `spare`, in the four counts and then in that limb's notes. NOTES.md has the one case in which the limb's notes aren't guaranteed.
 - That a limb is spared as much as it can be. On generated phrases of up to five notes, the answer matches the best of all assignments. Within a budget of effort it matches an exact search, on short generated phrases and on a few of 100 to 400 notes. In a long or thick phrase, the limb may get a note that it could have been spared.
 - That no note is flagged while a limb is free for it, with every other note played as it's printed.
 - That the search finds a good answer. On generated phrases of up to five notes, it matches the best of all assignments, and on a hundred passages of fourteen notes, many with markings that clash, it flags no more than it has to. It follows 1,000 positions from note to note, so in a thick, fast passage it can miss the least effort, or flag a note that could have been saved by changing the limbs of others.
