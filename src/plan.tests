@@ -409,3 +409,86 @@ test "a limb plays no more for being spared where that and the tune each save th
   expect make(Arrangement { ..piece, spared: :right_hand }, width: 2).chosen
     == make(Arrangement { ..plain, spared: :right_hand }, width: 2).chosen
 }
+
+// The flagged notes that are marked, that are in the tune, all of them, and those that aren't
+// doubles.
+type Counts = (Int, Int, Int, Int)
+
+fn and_flagging(counts: Counts, note: Note) -> Counts {
+  (
+    counts.0 + if note.marking is none { 0 } else { 1 },
+    counts.1 + if note.role == :tune { 1 } else { 0 },
+    counts.2 + 1,
+    counts.3 + if note.role == :double { 0 } else { 1 },
+  )
+}
+
+// The best counts of any assignment, if they're better than `bound`. It goes through them all, and
+// only merges those whose limbs last struck the same notes.
+fn counts_below(piece: Arrangement, bound: Counts) -> Counts? {
+  prices = old_module.prices_for(piece)
+  var reached = Map<[Int; 4], Counts>()
+  reached[[-1; 4]] = (0, 0, 0, 0)
+  for index, note in piece.notes {
+    links = Limb.all.map(
+      limb => piece.notes[..index].map(
+        earlier => prices.link(limb, earlier.pitch, note.pitch, note.ms - earlier.ms)
+      )
+    )
+
+    limbs = Limb.all.filter(limb => piece.tower.allows(limb, note))
+    var next = Map<[Int; 4], Counts>()
+    for latest, counts in reached {
+      if counts >= bound { continue }
+      next[latest] = and_flagging(counts, note)
+      for limb in limbs {
+        (own, other) = (Int(limb), Int(limb.partner))
+        if links[own].get(latest[own]) is some(link) and link.move is none { continue }
+        if links[other].get(latest[other]) is some(link) and link.stance is none { continue }
+        var moved = copy latest
+        moved[own] = index
+        edit least = next.get_or_insert(moved, counts)
+        least = min(least, counts)
+      }
+    }
+
+    reached = next
+  }
+
+  reached.values().filter(counts => counts < bound).min()
+}
+
+fn expect_fewest_flagged(text: Str, width: Width) {
+  piece = arrangement.read(text)
+  var counts: Counts = (0, 0, 0, 0)
+  for index, stroke in make(piece, width).chosen {
+    if stroke is none { counts = and_flagging(counts, piece.notes[index]) }
+  }
+
+  expect counts_below(piece, counts) == none
+}
+
+test "no assignment of sixteen notes for slow limbs does better in the four counts" (seed: u64) {
+  set_time_limit(300s)
+  expect_fewest_flagged(samples.leading_text(seed, notes: 16), search.usual_width)
+}
+
+test "however narrow the search, no assignment of sixteen notes does better in the four counts" (
+  seed: u64,
+  spared: Limb?,
+  width: Narrow,
+) {
+  set_time_limit(300s)
+  for drawn in [tuned.draw(seed, most_notes: 16), tuned.thick(seed, most_notes: 16)] {
+    expect_fewest_flagged(
+      (if spared is some(limb) { drawn.sparing(limb) } else { drawn }).text(),
+      width,
+    )
+  }
+}
+
+test "a longer line that leads to a chord loses no note, if all can be played" (seed: u64) {
+  set_time_limit(300s)
+  piece = arrangement.read(samples.leading_text(seed, notes: 22))
+  if unplayable(make(piece).chosen) > 0 { expect counts_below(piece, (0, 0, 1, 0)) == none }
+}

@@ -86,5 +86,30 @@ pub fn flowing_text(seed: u64, chords: Int) -> Text {
   text
 }
 
+// A line of low notes that leads to a chord, for slow limbs or on a wide pedalboard. The easiest
+// limbs for the line are often those that the chord needs.
+pub fn leading_text(seed: u64, notes: Int) -> Text {
+  var rng = random.new(seed)
+  settings: List<Text> = [
+    "feet speed {100 + rng.below(300)}\ntempo {30 + rng.below(30)}",
+    "feet stroke {1000 + rng.below(2000)}\ntempo {30 + rng.below(30)}",
+    "hands speed {400 + rng.below(600)}\ntempo {60 + rng.below(60)}",
+    "pedals C3-C6\ntempo {90 + rng.below(60)}",
+  ]
+
+  var text = "{settings[rng.below(4)]}\ntune {["none", "top", "bottom"][rng.below(3)]}\n"
+  if Limb.all.get(rng.below(8)) is some(limb) { text.add("spare {limb.label}\n") }
+  (last, spread) = (notes - 4, 1 + rng.below(3))
+  var step = 7
+  for at in 0..notes {
+    step = if at < last { rng.below(spread) } else { max(step, 7) + 1 + rng.below(3) }
+    sixteenth = min(at, last)
+    text.add("{sixteenth / 16} {sixteenth / 4 % 4 + 1}+{sixteenth % 4}/4 {natural(step)}")
+    text.add(if Limb.all.get(rng.below(80)) is some(limb) { ":{limb.label}\n" } else { "\n" })
+  }
+
+  text
+}
+
 // The natural that's this many above C3.
 fn natural(step: Int) -> Text { "{Char("CDEFGAB"[step % 7])}{3 + step / 7}" }
