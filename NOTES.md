@@ -17,7 +17,7 @@
 11. The tune never gives way to accompaniment that I didn't mark. However thick or fast the passage, no more tune notes are flagged than when that accompaniment is taken out of the piece, unless fewer marked notes are flagged in return.
 12. A piece with no tune note gets the same answer as if it said nothing about the tune, and a phrase that has nothing flagged without a tune keeps exactly those limbs when I name one.
 13. Sparing a limb never costs me a note. However thick or fast the phrase, it does no worse in the four counts, taken in their order, than without `spare`. If it does the same in them, the spared limb plays no more notes than without `spare`.
-14. A piece without `spare` gets exactly the answer that it got before there was such a setting.
+14. In a phrase of up to sixteen notes, no assignment does better in the four counts than the printed one, whatever my measurements and tower.
 
 ## Other rules
 - A marking that can't be played, such as a foot on a bell with no pedal or one fist on two bells at once, stays on its note, which is flagged as unplayable.
@@ -26,7 +26,8 @@
 - The best assignment flags the fewest marked notes, then the fewest tune notes, then the fewest notes, then the fewest that aren't doubles. After those four counts, it gives a spared limb the fewest notes that rule 4 allows, and then takes the least effort. So where the old split is unplayable, the new one may score higher, or flag several notes to save a marked one or one of the tune.
 - A note that's marked for the spared limb is still played by it, and counts among its notes.
 - Sparing a limb, and the least effort in a phrase, come before her limit. A bar that goes over the limit is listed, even if it wasn't over with the old split.
-- The quick search is enough, with the limit that README.md gives: in a thick, fast passage it can miss the least effort or the fewest notes for a spared limb, or flag a note that other limbs for its neighbors would have saved.
+- The quick search is enough, with the limits that README.md gives. It can miss the least effort or the fewest notes for a spared limb, and in a phrase of over sixteen notes it can flag a note that other limbs for its neighbors would have saved.
+- A phrase that the first search plays in full isn't searched with foresight, so a piece with no tune and no `spare` that loses no note to that search keeps its answer and its speed.
 - Where marked notes clash and either could go, the rest of that order decides, so it needn't be the one that goes when the unmarked notes are taken out.
 - Naming the tune changes a phrase's limbs only for something strictly better in that order.
 - If sparing a limb saves a phrase's last flagged note, rule 12 has those limbs stand whatever the tune, so they're searched for among 65,536 positions. Only a phrase with more ways than that to play every note could set rule 12 against the second half of rule 13, and then rule 12 wins.

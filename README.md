@@ -114,6 +114,17 @@ Without `spare`, the left fist would play two of these, for an effort of 49. The
 
 **A phrase that she could play with the old split never takes more effort than that did,** even to spare a limb. There the limb is spared as far as the old split's effort allows, which may be not at all. With `spare RH`, a lone C6 stays with the right fist, which takes 10 where the left would take 18. She can still move it by marking it `C6:LH`.
 
+## Where the search can miss
+The search follows the 1,000 easiest positions of her limbs from note to note. If that leaves a note flagged, it searches the phrase again with foresight: it works back from the end to find what each position will cost in notes, and follows only those that lose the fewest.
+
+**In a phrase of up to sixteen notes, no assignment does better in the four counts,** whatever her measurements and tower. In a longer phrase, a note can still be flagged that other limbs for its neighbors would have saved:
+- where one note can keep a limb from another that's more than 64 notes later, which is as far as foresight goes, or
+- where there are more than 128 ways to go on from some note, of which none is as good as another for both the notes that it loses and the limbs that it needs free.
+
+In a phrase of any length, the search can miss the least effort, or the fewest notes for a spared limb, where there are more than 1,000 positions.
+
+All of that depends on how many notes come within the time that a limb needs to cross its keyboard, which is about a second at her usual measurements and tower. So there it takes a thick or fast passage. **Slow limbs and wide keyboards lengthen that time, and then a slow, thin passage can be enough.** At `feet speed 100` it's nearly ten seconds, and a slow stroke or a wider pedalboard adds to it too. If she suspects a miss, she can mark the flagged note or its neighbors, and the search keeps those limbs free.
+
 ## What's proved
 When the command succeeds, it has read the arrangement, made an assignment, and printed its report on that assignment. These hold of the notes as they were read, whatever the search and her module answer. A *phrase* runs from one long rest to the next, and her module says how long that is.
 - Every note comes back unchanged, with one limb or flagged as unplayable.
@@ -152,9 +163,9 @@ The generated pieces vary the tower, her measurements, the pitches, the limb to 
 - That no more tune notes are flagged than in a second run with the unmarked accompaniment taken out, unless fewer marked notes are. It's also only tested that leaving out that accompaniment wouldn't free a limb for a flagged tune note.
 - That naming the tune changes only a phrase that has a tune note and had a note flagged, and then for the better, and that a piece with no tune note prints the same as one that says nothing of a tune.
 - That sparing a limb does no worse than a second run without `spare`, in the four counts and then in that limb's notes. NOTES.md has the one case in which the limb's notes aren't guaranteed.
-- That a limb is spared as much as it can be. On generated phrases of up to five notes, the answer matches the best of all assignments. Within a budget of effort it matches an exact search, on short generated phrases and on a few of 100 to 400 notes. In a long or thick phrase, the limb may get a note that it could have been spared.
+- That a limb is spared as much as it can be. On generated phrases of up to five notes, the answer matches the best of all assignments. Within a budget of effort it matches an exact search, on short generated phrases and on a few of 100 to 400 notes. Elsewhere, [the limb may get a note](#where-the-search-can-miss) that it could have been spared.
 - That no note is flagged while a limb is free for it, with every other note played as it's printed.
-- That the search finds a good answer. On generated phrases of up to five notes, it matches the best of all assignments, and on a hundred passages of fourteen notes, many with markings that clash, it flags no more than it has to. It follows 1,000 positions from note to note, so in a thick, fast passage it can miss the least effort, or flag a note that could have been saved by changing the limbs of others.
+- That the search finds a good answer. On generated phrases of up to five notes, it matches the best of all assignments. On those of up to sixteen, with slow limbs and wide keyboards among them, it matches the best in the four counts. Generated lines of 22 notes that lead to a chord lose no note if all can be played.
 
 ## Time and memory
 A piece of 3,000 notes takes 2 or 3 seconds, and one of 50,000 about 20 seconds and 170 MB. If it's far too thick and fast to play, and has to be searched again, 50,000 notes can take a minute and 270 MB. A phrase that has a tune and loses notes is searched with and without its tune, which takes two or three times as long, and little more memory. Sparing a limb takes two or three times as long again: 50,000 notes that are far too thick, with a tune, took 72 seconds. Where the old split's effort limits the sparing, it can take twice the memory, and in a very fast phrase nine times as long.

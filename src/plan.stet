@@ -393,6 +393,36 @@ fn improved(
     spares_marked(notes, result, spared) and spares_tune(notes, result, spared)
   }
 
+  found = quickly_improved(edit searcher, prices, tower, notes, rival, spared)
+  if unplayable(found) == 0 { return found }
+
+  searched = priced(prices, tower, notes, searcher.with_foresight(notes, spared))
+  if not is_better(notes, searched, found, spared) { return found }
+
+  // In a long phrase, even that search can leave room for a note.
+  saved = with_essentials_saved(edit searcher, prices, tower, notes, searched, searched, spared)
+  with_free_limbs_used(edit searcher, prices, tower, notes, saved, spared)
+}
+
+// The same, by a search that looks no further ahead than the next marked notes.
+fn quickly_improved(
+  edit searcher: Searcher,
+  prices: Prices,
+  tower: Tower,
+  notes: [Note],
+  rival: [Stroke?],
+  spared: Limb?,
+) -> List<Stroke?> {
+  proved require all_keep_rules(tower, notes, rival)
+  proved require spared is none or not is_playable(rival)
+  claim if succeeds {
+    all_keep_rules(tower, notes, result) and improves(notes, result, rival, spared)
+  }
+
+  claim if succeeds {
+    spares_marked(notes, result, spared) and spares_tune(notes, result, spared)
+  }
+
   // Where a limb is spared, the rival has already been searched for, and is hard to match unguided.
   rival_limbs = rival.map(stroke => stroke?.limb)
   guide = if spared is none { none } else { some(rival_limbs[..]) }

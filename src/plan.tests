@@ -399,15 +399,18 @@ test "a spared limb's partners don't go too far, too fast or too far across" (
   expect_possible(make(piece, width), drawn.hands, drawn.feet)
 }
 
-// At this width, the search loses a note unless she names the tune or spares the fist.
+// The right foot has to stay off the first chord for the sake of the last, which is too many notes
+// ahead for the search to foresee. So it loses a note, unless she names the tune or spares the
+// foot.
 test "a limb plays no more for being spared where that and the tune each save the last note" {
-  notes = "tempo 150\n1 1 F#3* E5\n1 1.5 C6*\n1 2.25 F3 C#4 D#5*"
+  between = List.filled_by(70, i => "{2 + i / 4} {1 + i % 4} C6")
+  notes = "feet speed 1\n1 1 E4* C6* E6*\n{between.join("\n")}\n20 1 G4* C5* E5*"
   (piece, plain) = (arrangement.read(notes), arrangement.read(notes.replace("*", "")))
   expect unplayable(make(plain, width: 2).chosen) > 0
   expect unplayable(make(piece, width: 2).chosen) == 0
-  expect_sparing_costs_nothing(piece, :right_hand, width: 2)
-  expect make(Arrangement { ..piece, spared: :right_hand }, width: 2).chosen
-    == make(Arrangement { ..plain, spared: :right_hand }, width: 2).chosen
+  expect_sparing_costs_nothing(piece, :right_foot, width: 2)
+  expect make(Arrangement { ..piece, spared: :right_foot }, width: 2).chosen
+    == make(Arrangement { ..plain, spared: :right_foot }, width: 2).chosen
 }
 
 // The flagged notes that are marked, that are in the tune, all of them, and those that aren't

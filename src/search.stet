@@ -2,8 +2,9 @@
 //
 // All that the past does to later prices is through where each limb last struck, and when. So of
 // the ways that leave the limbs in the same position, only the easiest is followed further.
-part sparing
+part foresight, sparing
 
+import arrays
 import ./music { Limb, Note, Pitch, Tower }
 import ./old_module { Effort, Link, Prices }
 
