@@ -1014,3 +1014,72 @@ test "slow feet cost no note inside a longer phrase" with scenarios {
       """
   })
 }
+
+test "sparing a very slow foot loses no note" with scenarios {
+  with_tool(() => {
+    source = """
+      feet speed 100
+      1 1 C3
+      1 1.5 C3
+      1 2 C3
+      1 2.5 C3
+      1 3 C3
+      1 3.5 C3
+      1 4 C3
+      1 4.5 C3
+      2 1 E4 G4 C5 E5
+      spare RF
+      """
+    expect answer(source) == """
+      bar  beat  note  limb  effort  old  remarks
+        1  1     C3    LH        38  LF   baton for pedal
+        1  1.5   C3    LH        45  LF   baton for pedal
+        1  2     C3    LH        45  LF   baton for pedal
+        1  2.5   C3    LH        45  LF   baton for pedal
+        1  3     C3    LH        45  LF   baton for pedal
+        1  3.5   C3    LH        45  LF   baton for pedal
+        1  4     C3    LH        45  LF   baton for pedal
+        1  4.5   C3    LH        45  LF   baton for pedal
+        2  1     E4    LF        28  LH   pedal for baton
+        2  1     G4    RF        18  LH!  pedal for baton
+        2  1     C5    LH       127  RH   other hand
+        2  1     E5    RH        10  RH!
+
+                      effort  unplayable  by RF
+      old split          375           2      0
+      new assignment     536           0      1
+      Unplayable notes add no effort, so playing more of them can raise the score.
+
+      No bar is too demanding.
+
+      """
+  })
+}
+
+test "a fist isn't spared in a slow phrase, since that takes more effort than the old split"
+    with scenarios {
+  with_tool(() => {
+    source = """
+      spare RH
+      tempo 50
+      1 1 E5
+      1 2 G5
+      1 3 C6
+      1 4 D5
+      """
+    expect answer(source) == """
+      bar  beat  note  limb  effort  old  remarks
+        1  1     E5    RH        10  RH
+        1  2     G5    RH        10  RH
+        1  3     C6    RH        10  RH
+        1  4     D5    RH        10  RH
+
+                      effort  unplayable  by RH
+      old split           40           0      4
+      new assignment      40           0      4
+
+      No bar is too demanding.
+
+      """
+  })
+}
