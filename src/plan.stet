@@ -161,7 +161,7 @@ pub fn make(piece: Arrangement, width: Width = search.usual_width) -> Plan {
   }
 
   prices = old_module.prices_for(piece)
-  var searcher = Searcher(prices, piece.tower, width)
+  var searcher = Searcher(prices, piece, width)
   plan = assign(edit searcher, prices, piece.tower, piece.notes, piece.spared)
 
   // The phrases were priced apart, which is only right if a rest frees every limb, as it should.
@@ -345,7 +345,7 @@ fn with_limb_spared(
 
   // Now and then, this search saves the last note that the other one missed. These limbs then stand
   // whatever tune she names, and a tune may save that note too. So they had better be the best.
-  var widest = Searcher(prices, tower, search.most_width)
+  var widest = searcher.widest()
   with_every_note(edit widest, prices, tower, notes, best, spared, budget)
 }
 

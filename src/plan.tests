@@ -12,7 +12,7 @@ test "a run that the split can't play is shared between the hands" {
 test "the split is kept in a phrase where the search does worse, even if another is unplayable" {
   piece = arrangement.read("1 1 C5\n1 1.3 A4\n3 1 C5 E5")
   prices = old_module.prices_for(piece)
-  var searcher = Searcher(prices, piece.tower, width: 1)
+  var searcher = Searcher(prices, piece, width: 1)
   greedy = priced(prices, piece.tower, piece.notes, searcher.limbs_for(piece.notes))
   plan = make(piece, width: 1)
   expect effort(greedy[..2]) > effort(plan.split[..2])

@@ -5,13 +5,18 @@
 part foresight, sparing
 
 import arrays
+import ./arrangement { Arrangement }
 import ./music { Limb, Note, Pitch, Tower }
 import ./old_module { Effort, Link, Prices }
 
 // How many positions are followed from one note to the next.
 pub type Width = Int where 1 <= it <= 65_536
 pub const usual_width = 1000
-pub const most_width = 65_536
+const most_width = 65_536
+
+// A search that's wider than usual follows at most this many positions, over all the notes of the
+// piece. That takes a few seconds, and tens of megabytes.
+const most_positions = 8_000_000
 
 // Compared in this order, so no effort is saved by leaving a note out, and a marked note goes last.
 // The counts are narrow, like a Position's indexes, since the search spends its time moving ways.
@@ -67,13 +72,26 @@ pub type Searcher {
   prices: read Prices,
   tower: read Tower,
   width: Width,
+  piece_size: Size,
   rest_ms: Int,
   // so that Python is asked for each just once
   links: Map<(Limb, Pitch, Pitch, Int), Link> = Map(),
+} where width <= usual_width or piece_size <= most_positions / width
+
+pub fn Searcher.new(prices: Prices, piece: Arrangement, width: Width = usual_width) -> Searcher {
+  Searcher {
+    prices,
+    tower: piece.tower,
+    width,
+    piece_size: piece.notes.size,
+    rest_ms: prices.rest_ms(),
+  }
 }
 
-pub fn Searcher.new(prices: Prices, tower: Tower, width: Width = usual_width) -> Searcher {
-  Searcher { prices, tower, width, rest_ms: prices.rest_ms() }
+// Another for the same piece, which follows as many positions as it may.
+pub fn Searcher.widest(self) -> Searcher {
+  width = most_width
+  Searcher { prices: @prices, tower: @tower, width, piece_size: @piece_size, rest_ms: @rest_ms }
 }
 
 // Returns a limb for each note, or none to leave it out. The notes are in order of time.

@@ -7,7 +7,7 @@ import ./varied
 
 fn searched(piece: Arrangement, width: Width = usual_width) -> List<Limb?> {
   prices = old_module.prices_for(piece)
-  var searcher = Searcher(prices, piece.tower, width)
+  var searcher = Searcher(prices, piece, width)
   searcher.limbs_for(piece.notes, spared: piece.spared)
 }
 
@@ -125,7 +125,7 @@ fn expect_kept_played(piece: Arrangement) {
   }
 
   for width in 1..=3 {
-    var searcher = Searcher(prices, piece.tower, width)
+    var searcher = Searcher(prices, piece, width)
     expect score(piece, prices, searcher.limbs_for(piece.notes, kept)).0
       <= score(piece, prices, markings).0
   }
@@ -134,7 +134,7 @@ fn expect_kept_played(piece: Arrangement) {
 test "a kept note may give way to a marked one that clashes with it, if that saves other notes" {
   piece = arrangement.read("1 1 E6 C7\n1 1.2 A4:LH E6:LH")
   prices = old_module.prices_for(piece)
-  var searcher = Searcher(prices, piece.tower)
+  var searcher = Searcher(prices, piece)
   expect searcher.limbs_for(piece.notes, kept: Map.of_pairs<Size, Limb>([(2, :left_hand)]))
     == searched(piece)
 }
@@ -153,7 +153,7 @@ test "a short passage whose markings clash loses no more notes than it has to" {
 test "a note that was left out gets the easiest limb that's free before and after it" {
   piece = arrangement.read("1 1 C6\n2 1 C6\n2 1.1 C6\n3 1 A4 C5 C6")
   prices = old_module.prices_for(piece)
-  var searcher = Searcher(prices, piece.tower)
+  var searcher = Searcher(prices, piece)
   limbs =
     searcher.filled_in(piece.notes, [none, none, :right_hand, none, none, :right_hand], _ => true)
   expect limbs.map(limb => limb?.label else "-").join(" ") == "RH LH RH LH - RH"
@@ -199,7 +199,7 @@ test "even the narrowest search does as well for the markings and the tune as wh
   for drawn in [tuned.draw(seed), tuned.thick(seed)] {
     piece = arrangement.read(drawn.text())
     prices = old_module.prices_for(piece)
-    var searcher = Searcher(prices, piece.tower, width: 1), kept = Map<Size, Limb>()
+    var searcher = Searcher(prices, piece, width: 1), kept = Map<Size, Limb>()
     nothing = List.filled<Limb?>(piece.notes.size, none)
     limbs = searcher.filled_in(piece.notes, nothing, note => note.is_essential())
     for index, limb in limbs {
@@ -235,7 +235,7 @@ test "even the narrowest search does as well as its guide" (seed: u64, spared: L
     prices = old_module.prices_for(piece)
     guide = searched(piece, width: 30)
     for width in 1..=3 {
-      var searcher = Searcher(prices, piece.tower, width)
+      var searcher = Searcher(prices, piece, width)
       expect score(sore, prices, searcher.limbs_for(piece.notes, spared: spared, guide: guide[..]))
         <= score(sore, prices, guide)
     }
@@ -245,7 +245,7 @@ test "even the narrowest search does as well as its guide" (seed: u64, spared: L
 test "a note that was left out only gets the spared limb if no other is free" {
   piece = arrangement.read("1 1 C6\n2 1 C5 C6")
   prices = old_module.prices_for(piece)
-  var searcher = Searcher(prices, piece.tower)
+  var searcher = Searcher(prices, piece)
   limbs = searcher.filled_in(piece.notes, [none, :left_hand, none], _ => true, spared: :right_hand)
   expect limbs.map(limb => limb?.label else "-").join(" ") == "LH LH RH"
 }
@@ -323,7 +323,7 @@ fn expect_best_for_each_budget(text: Str, spared: Limb) {
   prices = old_module.prices_for(piece)
   known = route_of(piece, prices, searched(arrangement.read(text))) else return
   choices = least_efforts(piece, prices).map((count, effort) => (count, effort)).sorted()
-  var searcher = Searcher(prices, piece.tower)
+  var searcher = Searcher(prices, piece)
   unlimited = searcher.most_sparing(piece.notes, spared, known, budget: none)
   expect (unlimited.by_spared, unlimited.effort) == choices[0]
   for sixth in 0..=6 {
