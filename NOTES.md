@@ -1,13 +1,13 @@
 # Notes
 
 ## Open questions
-1. **May sparing a limb take more effort than an old split that she could play?** The ticket for `spare` puts fewer notes for the sore limb before effort. But SPEC.md and rule 4 say that effort never exceeds a playable old assignment's, and the ticket doesn't lift that. So rule 4 wins, phrase by phrase, and the limb is spared only as far as the old split's effort allows. That can be not at all: with `spare RH`, a lone C6 stays with the right fist, which takes 10 where the left would take 18. Should rule 4 give way to `spare`?
+None.
 
 ## Rules that must always hold
 1. Every note of mine comes back once, with its pitch and its time, and has exactly one limb or is flagged as unplayable.
 2. My feet are only given bells that have pedals, and nothing is given a bell that the tower lacks.
 3. A note that I marked is never given to another limb, and never gives way to notes that I didn't mark, even to the tune. However thick or fast the passage, no more of my marked notes are flagged than when the unmarked notes are taken out of the piece.
-4. If I could play the old assignment, I can play the new one, and it takes no more effort, even when I spare a limb. The same goes for each phrase.
+4. If I could play the old assignment, I can play the new one, and it takes no more effort, even when I spare a limb. The same goes for each phrase. If I want a note moved all the same, I mark it.
 5. I'm never asked to strike two bells at once with one limb, or to go beyond my reach or my speed.
 6. Both scores are in my old module's prices.
 7. Every bar that's still too demanding is listed, and no other.
@@ -30,7 +30,7 @@
 - A phrase that the first search plays in full isn't searched with foresight, so a piece with no tune and no `spare` that loses no note to that search keeps its answer and its speed.
 - Where marked notes clash and either could go, the rest of that order decides, so it needn't be the one that goes when the unmarked notes are taken out.
 - Naming the tune changes a phrase's limbs only for something strictly better in that order.
-- If sparing a limb saves a phrase's last flagged note, rule 12 has those limbs stand whatever the tune, so they're searched for among 65,536 positions. Only a phrase with more ways than that to play every note could set rule 12 against the second half of rule 13, and then rule 12 wins.
+- If sparing a limb saves a phrase's last flagged note, rule 12 has those limbs stand whatever the tune, so they're searched for among as many positions as there's time for: 8,000,000 divided by the notes in the piece, and from 1,000 to 65,536. Only a phrase in which foresight missed that note, and which has more ways than that to play every note, could set rule 12 against the second half of rule 13, and then rule 12 wins.
 - A chord is the notes whose times round down to the same millisecond. If those lie on both sides of a bar line, each note goes by the `tune` setting of its own bar.
 - A marked note, or one that the tower lacks, can be a double. The chord's lowest note is the lowest that's written, even if the tower lacks it.
 - Each phrase keeps the old split unless the search does strictly better there.

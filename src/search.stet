@@ -90,7 +90,7 @@ pub fn Searcher.new(prices: Prices, piece: Arrangement, width: Width = usual_wid
 
 // Another for the same piece, which follows as many positions as it may.
 pub fn Searcher.widest(self) -> Searcher {
-  width = most_width
+  width = (most_positions / max(@piece_size, 1)).clamp(usual_width, most_width)
   Searcher { prices: @prices, tower: @tower, width, piece_size: @piece_size, rest_ms: @rest_ms }
 }
 
