@@ -82,6 +82,10 @@ class Glue(unittest.TestCase):
             with self.assertRaisesRegex(ValueError, "20.5"):
                 prices().efforts(ATTEMPTS)
 
+    def test_a_stroke_may_be_ruled_out(self):
+        with mock.patch.object(carillon.Prices, "strike", return_value=None):
+            self.assertIsNone(prices().strike(Limb.left_hand, 48))
+
     def test_every_call_succeeds_with_her_module_as_it_is(self):
         self.assertEqual([name for name, call in CALLS.items() if not call()], [])
 
