@@ -55,7 +55,7 @@ CALLS = {
     "body": lambda: all(map(is_pair, old_module.body())),
     "split": lambda: [type(limb) for limb in old_module.split([(60, None)])] == [Limb],
     "efforts": lambda: are_prices(prices().efforts(ATTEMPTS), len(ATTEMPTS)),
-    "strike": lambda: is_u32(prices().strike(Limb.left_hand, 60)),
+    "strike": lambda: are_prices([prices().strike(Limb.left_hand, 60)], 1),
     "link": lambda: are_prices(list(prices().link(Limb.left_hand, 60, 62, 500)), 2),
     "rest_ms": lambda: is_u32(prices().rest_ms()),
 }
@@ -85,6 +85,14 @@ class Glue(unittest.TestCase):
     def test_a_stroke_may_be_ruled_out(self):
         with mock.patch.object(carillon.Prices, "strike", return_value=None):
             self.assertIsNone(prices().strike(Limb.left_hand, 48))
+
+    def test_whichever_price_is_none_or_a_whole_number_every_call_succeeds(self):
+        for place in ("strike", "move", "stance", "_effort"):
+            for value in (None, 0, 1000):
+                for name, call in CALLS.items():
+                    with self.subTest(value=value, place=place, call=name):
+                        with mock.patch.object(carillon.Prices, place, return_value=value):
+                            self.assertTrue(call())
 
     def test_every_call_succeeds_with_her_module_as_it_is(self):
         self.assertEqual([name for name, call in CALLS.items() if not call()], [])
