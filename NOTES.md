@@ -22,6 +22,7 @@ None.
 ## Other rules
 - A marking that can't be played, such as a foot on a bell with no pedal or one fist on two bells at once, stays on its note, which is flagged as unplayable.
 - The old split follows her markings.
+- An unmarked note whose bell her module rules out for every limb is flagged "no limb is free within reach".
 - A bar is too demanding if it has an unplayable note, or more effort per second than her limit.
 - The best assignment flags the fewest marked notes, then the fewest tune notes, then the fewest notes, then the fewest that aren't doubles. After those four counts, it gives a spared limb the fewest notes that rule 4 allows, and then takes the least effort. So where the old split is unplayable, the new one may score higher, or flag several notes to save a marked one or one of the tune.
 - A note that's marked for the spared limb is still played by it, and counts among its notes.

@@ -5,7 +5,7 @@ Gives each note of a carillon arrangement to a fist or a foot. The carillonneur'
 The module's prices, the pitches at which it splits, and the measurements and the effort limit below are estimates, for her to check.
 
 ## Running it
-Building needs Python 3.11 or later and a C compiler. Keep the whole of out/ together, and build again after changing her module. Its prices and measurements have to stay whole numbers, and not be negative.
+Building needs Python 3.11 or later and a C compiler. Keep the whole of out/ together, and build again after changing her module. Its prices and measurements have to stay whole numbers, and not be negative, but any price may be `None`, for "can't". If `strike` says that, the limb never gets that bell, and the old split is unplayable where it asks for that. A note that's marked for such a limb is flagged "her module rules it out", unless there's no such bell or no such pedal.
 
     stet release -o out/bells
     out/bells examples/air.txt
@@ -150,7 +150,7 @@ The proofs don't cover reading the text, her module, or writing the report, whic
 These depend on her module, so the command checks them, and prints no assignment if one fails. It's proved that no assignment gets past them unchecked.
 - No limb has two bells at once, or too little time for its stroke and the way between two keys. No two hands or feet strike further apart than her reach, plus what one could have moved in between. The check uses her measurements and her module's key positions, but none of its prices, and is proved to pass just when that's true of every two notes.
 - The new assignment's efforts are those that her module gives when it prices the whole piece at once.
-- Her module's prices and measurements are whole numbers, and each time it splits or prices a list of notes, it gives one answer for each.
+- Her module's measurements are whole numbers, and so are its prices unless they're `None`, and each time it splits or prices a list of notes, it gives one answer for each.
 
 ## What's only tested
 The generated pieces vary the tower, her measurements, the pitches, the limb to spare, and the tempo, meter and tune from bar to bar.

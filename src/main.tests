@@ -1,6 +1,8 @@
 // These tests run the real main, and the real Python module, on a simulated machine.
 import glue
 import server/scenarios { CommandResult, run_command, write_file }
+import ./edited { Edited, Rule }
+import ./music { Limb }
 import ./old_module { Body, OldModule, Pair, Prices }
 
 const piece = "1 1 C3\n1 2 C6\n"
@@ -1081,5 +1083,34 @@ test "a fist isn't spared in a slow phrase, since that takes more effort than th
       No bar is too demanding.
 
       """
+  })
+}
+
+fn with_rule(rule: Rule) -> Edited { Edited { rules: [rule] } }
+
+test "a limb never gets a bell for which her module says that it can't strike"
+    with scenarios,
+      OldModule = with_rule(Rule { place: :stroke, limbs: [:left_hand], low: 48, high: 48 }) {
+  with_tool(() => {
+    expect rows("1 1 C3") == ["1 1 C3 LF 22 LF"]
+    expect rows("1 1 C3:LH") == ["1 1 C3 - - LH! marked LH, UNPLAYABLE: her module rules it out"]
+    expect rows("pedals\n1 1 C3") == ["1 1 C3 RH 54 LF! baton for pedal"]
+    expect rows("1 1 C3:LH D3:LH") == [
+      "1 1 C3 - - LH! marked LH, UNPLAYABLE: her module rules it out",
+      "1 1 D3 LH 35 LH marked LH",
+    ]
+  })
+}
+
+test "a missing bell or pedal comes before her module's rule, and an unmarked note has no new reason"
+    with scenarios,
+      OldModule = with_rule(Rule { place: :stroke, limbs: Limb.all, low: 48, high: 69 }) {
+  with_tool(() => {
+    expect rows("1 1 C#3:LH\n1 2 A4:LF\n1 3 G4:LF\n1 4 G4") == [
+      "1 1 C#3 - - LH! marked LH, UNPLAYABLE: no such bell",
+      "1 2 A4 - - LF! marked LF, UNPLAYABLE: no such pedal",
+      "1 3 G4 - - LF! marked LF, UNPLAYABLE: her module rules it out",
+      "1 4 G4 - - LH! UNPLAYABLE: no limb is free within reach",
+    ]
   })
 }

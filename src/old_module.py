@@ -49,7 +49,7 @@ class Prices:
         return [price(effort) for effort in efforts]
 
     def strike(self, limb, pitch):
-        return whole("a price", self.prices.strike(LABELS[limb], pitch))
+        return price(self.prices.strike(LABELS[limb], pitch))
 
     def link(self, limb, start, end, gap):
         label = LABELS[limb]

@@ -34,8 +34,9 @@ pub port OldModule {
   Prices.efforts(self, attempts: [Attempt]) readonly -> List<Effort?> fails glue.LibraryError
     guarded claim if succeeds { result.size == attempts.size }
 
-  // The parts of those prices, for the search. An effort is a strike and at most two links.
-  Prices.strike(self, limb: Limb, pitch: Pitch) readonly -> Effort fails glue.LibraryError
+  // The parts of those prices, for the search. An effort is a strike and at most two links. A
+  // strike is none if the limb is never to have that bell.
+  Prices.strike(self, limb: Limb, pitch: Pitch) readonly -> Effort? fails glue.LibraryError
 
   Prices.link(self, limb: Limb, from: Pitch, to: Pitch, gap_ms: Int) readonly -> Link
     fails glue.LibraryError

@@ -21,6 +21,7 @@ pub data Plan {
   split_limbs: List<Limb>,  // what the old split asks for, even where that's unplayable
   split: List<Stroke?>,
   chosen: List<Stroke?>,
+  is_ruled_out: List<Bool>,  // her module keeps the limb that it's marked for from its bell
 }
 
 // Her module's answers don't fit together, so the plan can't be trusted.
@@ -226,7 +227,8 @@ fn assign(
     start = end
   }
 
-  Plan { notes, split_limbs, split, chosen }
+  is_ruled_out = notes.map(note => searcher.is_ruled_out(note))
+  Plan { notes, split_limbs, split, chosen, is_ruled_out }
 }
 
 // The phrase's assignment when no limb is spared.

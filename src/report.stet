@@ -23,20 +23,20 @@ fn note_list(tower: Tower, made: Plan) -> Text {
       limb,
       points,
       "{split_limb.label}{flag}",
-      remarks(tower, note, stroke?.limb, split_limb),
+      remarks(tower, note, stroke?.limb, split_limb, made.is_ruled_out[index]),
     ])
   }
 
   unicode.format_table(rows, [:right, :left, :left, :left, :right])
 }
 
-fn remarks(tower: Tower, note: Note, chosen: Limb?, split_limb: Limb) -> Text {
+fn remarks(tower: Tower, note: Note, chosen: Limb?, split_limb: Limb, is_ruled_out: Bool) -> Text {
   var said = List<Text>()
   if note.role == :tune { said.push("tune") }
   if note.role == :double and chosen is none { said.push("double") }
   if note.marking is some(marked) { said.push("marked {marked.label}") }
   match chosen {
-    none => said.push("UNPLAYABLE: {obstacle(tower, note)}")
+    none => said.push("UNPLAYABLE: {obstacle(tower, note, is_ruled_out)}")
     some(limb) if limb == split_limb => {}
     some(limb) => said.push(change(split_limb.is_foot, limb.is_foot))
   }
@@ -51,10 +51,11 @@ table change(was_foot: Bool, is_foot: Bool) -> Str {
   true  | false => "baton for pedal"
 }
 
-fn obstacle(tower: Tower, note: Note) -> Str {
+fn obstacle(tower: Tower, note: Note, is_ruled_out: Bool) -> Str {
   if not tower.bells.has(note.pitch) { return "no such bell" }
   marked = note.marking else return "no limb is free within reach"
-  if tower.has_key(marked, note.pitch) { "clashes with another marking" } else { "no such pedal" }
+  if not tower.has_key(marked, note.pitch) { return "no such pedal" }
+  if is_ruled_out { "her module rules it out" } else { "clashes with another marking" }
 }
 
 fn scores(made: Plan, spared: Limb?) -> Text {

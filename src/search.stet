@@ -75,6 +75,7 @@ pub type Searcher {
   piece_size: Size,
   rest_ms: Int,
   // so that Python is asked for each just once
+  strikes: Map<(Limb, Pitch), Effort?> = Map(),
   links: Map<(Limb, Pitch, Pitch, Int), Link> = Map(),
 } where width <= usual_width or piece_size <= most_positions / width
 
@@ -190,10 +191,11 @@ fn Searcher.easiest_free(
   }
 
   for limb in Limb.all {
-    if not @tower.allows(limb, note) or @spoiled(limb, note, notes, next) is not none { continue }
+    strike = @strike(limb, note) else continue
+    if @spoiled(limb, note, notes, next) is not none { continue }
     move = links[Int(limb)].move else continue
     stance = links[Int(limb.partner)].stance else continue
-    efforts.push((limb, Int(@prices.strike(limb, note.pitch)) + move + stance))
+    efforts.push((limb, Int(strike) + move + stance))
   }
 
   efforts.min_by(((limb, effort)) => (limb == spared, effort))?.0
@@ -304,10 +306,10 @@ fn Searcher.options(edit self, notes: [Note], kept: Map<Size, Limb>) -> List<Lis
   var next_marked: [Size?; 4] = [none; 4], next_kept: [Size?; 4] = [none; 4]
   for index, note in reverse notes {
     for limb in Limb.all {
-      if not @tower.allows(limb, note) { continue }
+      strike = @strike(limb, note) else continue
       options[index].push(Option {
         limb,
-        strike: @prices.strike(limb, note.pitch),
+        strike,
         spoils: @spoiled(limb, note, notes, next_marked).map(at => u32(at)),
         is_safe: @spoiled(limb, note, notes, next_kept) is none,
       })
@@ -326,6 +328,17 @@ fn Searcher.spoiled(edit self, limb: Limb, note: Note, notes: [Note], next: [Siz
   if partners is some(at) and @link(limb, note, notes[at]).stance is none { return at }
   if own is some(at) and @link(limb, note, notes[at]).move is none { return at }
   none
+}
+
+// Whether the note is marked for a limb that has a key for it, but that her module keeps from it.
+pub fn Searcher.is_ruled_out(edit self, note: Note) -> Bool {
+  note.marking is some(limb) and @tower.allows(limb, note) and @strike(limb, note) is none
+}
+
+// The price of the stroke itself, or none if the tower, her marking or her module rules it out.
+fn Searcher.strike(edit self, limb: Limb, note: Note) -> Effort? {
+  if not @tower.allows(limb, note) { return none }
+  @strikes.get_or_insert_by((limb, note.pitch), () => @prices.strike(limb, note.pitch))
 }
 
 const free = Link { move: 0, stance: 0 }

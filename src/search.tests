@@ -305,7 +305,7 @@ fn effort_after(
   latest: (Int, Int),
 ) -> Int? {
   note = piece.notes[index]
-  var effort = Int(prices.strike(limb, note.pitch))
+  var effort = Int(try prices.strike(limb, note.pitch))
   if piece.notes.get(latest.0) is some(own) {
     effort += try prices.link(limb, own.pitch, note.pitch, note.ms - own.ms).move
   }

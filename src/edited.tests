@@ -1,0 +1,76 @@
+// Her module, with rules that she has added to it.
+import ./music { Limb, Pitch }
+import ./old_module { Attempt, Effort, Link, OldModule, Prices }
+
+// One of her three prices, or the place where the module adds them up.
+pub type Place = stroke | move | stance | whole
+
+// For these limbs on the pitches from `low` to `high`, it adds `points`, or with none says "can't".
+pub data Rule { place: Place, limbs: List<Limb>, low: Int, high: Int, points: Effort? = none }
+
+pub data Edited { rules: List<Rule> }
+
+fn Edited.ruled(self, place: Place, limb: Limb, pitch: Pitch, usual: Effort?) -> Effort? {
+  var price = try usual
+  for rule in @rules {
+    if rule.place == place and rule.limbs.has(limb) and rule.low <= pitch <= rule.high {
+      price += try rule.points
+    }
+  }
+
+  price
+}
+
+fn Edited.stroke_price(self, prices: Prices, limb: Limb, pitch: Pitch) -> Effort? {
+  @ruled(:stroke, limb, pitch, prices.strike(limb, pitch))
+}
+
+fn Edited.link_prices(
+  self,
+  prices: Prices,
+  limb: Limb,
+  from: Pitch,
+  to: Pitch,
+  gap_ms: Int,
+) -> Link {
+  Link { move, stance } = prices.link(limb, from, to, gap_ms)
+  Link { move: @ruled(:move, limb, to, move), stance: @ruled(:stance, limb.partner, to, stance) }
+}
+
+// As her module's `_effort` does.
+fn Edited.whole_price(self, prices: Prices, latest: [Attempt?; 4], attempt: Attempt) -> Effort? {
+  (limb, pitch) = (try attempt.limb, attempt.pitch)
+  var sum = try @stroke_price(prices, limb, pitch)
+  if latest[Int(limb)] is some(own) {
+    sum += try @link_prices(prices, limb, own.pitch, pitch, attempt.ms - own.ms).move
+  }
+
+  if latest[Int(limb.partner)] is some(other) {
+    sum += try @link_prices(prices, limb.partner, other.pitch, pitch, attempt.ms - other.ms).stance
+  }
+
+  @ruled(:whole, limb, pitch, sum)
+}
+
+pub Edited is OldModule {
+  forward open, body, split, rest_ms
+
+  fn strike(self, prices: Prices, limb: Limb, pitch: Pitch) -> Effort? {
+    @stroke_price(prices, limb, pitch)
+  }
+
+  fn link(self, prices: Prices, limb: Limb, from: Pitch, to: Pitch, gap_ms: Int) -> Link {
+    @link_prices(prices, limb, from, to, gap_ms)
+  }
+
+  fn efforts(self, prices: Prices, attempts: [Attempt]) -> List<Effort?> {
+    var latest: [Attempt?; 4] = [none; 4], efforts = List<Effort?>()
+    for attempt in attempts {
+      effort = @whole_price(prices, latest, attempt)
+      if effort is not none and attempt.limb is some(limb) { latest[Int(limb)] = attempt }
+      efforts.push(effort)
+    }
+
+    efforts
+  }
+}
