@@ -1114,3 +1114,26 @@ test "a missing bell or pedal comes before her module's rule, and an unmarked no
     ]
   })
 }
+
+test "nothing is printed if her module has a rule where it adds up a note's whole price"
+    with scenarios {
+  rule = Rule {
+    place: :whole,
+    limbs: [:right_foot],
+    low: 60,
+    high: 127,
+    points: each(none, some(50)),
+  }
+
+  with OldModule = with_rule(rule) {
+    with_tool(() => {
+      expect run_command("", input: "1 1 C4 E5 G5") == refusal(
+        1,
+        "the Python module failed: its whole price for C4 in bar 1 isn't the sum of its prices for "
+          + "the stroke, the move and the stance, and a rule belongs in one of those three prices",
+      )
+
+      expect rows("1 1 C4:LF E5 G5")[0] == "1 1 C4 LF 24 LF marked LF"
+    })
+  }
+}
