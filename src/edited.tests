@@ -1,4 +1,5 @@
 // Her module, with rules that she has added to it.
+import random
 import ./music { Limb, Pitch }
 import ./old_module { Attempt, Effort, Link, OldModule, Prices }
 
@@ -6,14 +7,49 @@ import ./old_module { Attempt, Effort, Link, OldModule, Prices }
 pub type Place = stroke | move | stance | whole
 
 // For these limbs on the pitches from `low` to `high`, it adds `points`, or with none says "can't".
-pub data Rule { place: Place, limbs: List<Limb>, low: Int, high: Int, points: Effort? = none }
+// A rule for a move or a stance may only be for some earlier pitches, and end with a rest.
+pub data Rule {
+  place: Place,
+  limbs: List<Limb>,
+  low: Int,
+  high: Int,
+  points: Effort? = none,
+  earlier: List<Pitch>? = none,
+  outlasts_rest: Bool = false,
+}
 
 pub data Edited { rules: List<Rule> }
 
-fn Edited.ruled(self, place: Place, limb: Limb, pitch: Pitch, usual: Effort?) -> Effort? {
+// A few rules in those places. They needn't make any sense for a body.
+pub fn draw(seed: u64, places: [Place], may_outlast_rest: Bool) -> Edited {
+  var rng = random.new(seed +% 1), rules = List<Rule>()
+  for _ in 0..=rng.below(4) {
+    low = 30 + rng.below(50)
+    rules.push(Rule {
+      place: places[rng.below(places.size)],
+      limbs: Limb.all.filter(_ => rng.below(2) == 0),
+      low,
+      high: low + rng.below(60),
+      points: if rng.below(4) == 0 { some(50) } else { none },
+      earlier: List.filled_by(116, i => Pitch(12 + i)).filter(_ => rng.below(2) == 0),
+      outlasts_rest: may_outlast_rest and rng.below(2) == 0,
+    })
+  }
+
+  Edited { rules }
+}
+
+fn Edited.ruled(
+  self,
+  place: Place,
+  limb: Limb,
+  pitch: Pitch,
+  usual: Effort?,
+  applies: fn(Rule) -> Bool,
+) -> Effort? {
   var price = try usual
   for rule in @rules {
-    if rule.place == place and rule.limbs.has(limb) and rule.low <= pitch <= rule.high {
+    if rule.place == place and rule.limbs.has(limb) and rule.low <= pitch <= rule.high and applies(rule) {
       price += try rule.points
     }
   }
@@ -22,7 +58,7 @@ fn Edited.ruled(self, place: Place, limb: Limb, pitch: Pitch, usual: Effort?) ->
 }
 
 fn Edited.stroke_price(self, prices: Prices, limb: Limb, pitch: Pitch) -> Effort? {
-  @ruled(:stroke, limb, pitch, prices.strike(limb, pitch))
+  @ruled(:stroke, limb, pitch, prices.strike(limb, pitch), _ => true)
 }
 
 fn Edited.link_prices(
@@ -34,7 +70,15 @@ fn Edited.link_prices(
   gap_ms: Int,
 ) -> Link {
   Link { move, stance } = prices.link(limb, from, to, gap_ms)
-  Link { move: @ruled(:move, limb, to, move), stance: @ruled(:stance, limb.partner, to, stance) }
+  is_rested = gap_ms >= prices.rest_ms()
+  Link {
+    move: @ruled(:move, limb, to, move, rule => rule.follows(from, is_rested)),
+    stance: @ruled(:stance, limb.partner, to, stance, rule => rule.follows(from, is_rested)),
+  }
+}
+
+fn Rule.follows(self, pitch: Pitch, is_rested: Bool) -> Bool {
+  (@outlasts_rest or not is_rested) and (@earlier?.has(pitch) else true)
 }
 
 // As her module's `_effort` does.
@@ -49,7 +93,7 @@ fn Edited.whole_price(self, prices: Prices, latest: [Attempt?; 4], attempt: Atte
     sum += try @link_prices(prices, limb.partner, other.pitch, pitch, attempt.ms - other.ms).stance
   }
 
-  @ruled(:whole, limb, pitch, sum)
+  @ruled(:whole, limb, pitch, sum, _ => true)
 }
 
 pub Edited is OldModule {

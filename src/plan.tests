@@ -1,3 +1,4 @@
+import ./edited { Edited, Place }
 import ./samples { Sample }
 import ./tuned { Tuned }
 import ./varied { Measures }
@@ -182,7 +183,10 @@ test "no limb is free for a note that's flagged" (seed: u64, width: Narrow) {
 }
 
 fn expect_no_free_limb(piece: Arrangement, width: Width) {
-  plan = make(piece, width)
+  expect_none_free_in(piece, make(piece, width))
+}
+
+fn expect_none_free_in(piece: Arrangement, plan: Plan) {
   prices = old_module.prices_for(piece)
   for index, stroke in plan.chosen {
     if stroke is not none { continue }
@@ -439,7 +443,9 @@ fn counts_below(piece: Arrangement, bound: Counts) -> Counts? {
       )
     )
 
-    limbs = Limb.all.filter(limb => piece.tower.allows(limb, note))
+    limbs = Limb.all.filter(
+      limb => piece.tower.allows(limb, note) and prices.strike(limb, note.pitch) is not none
+    )
     var next = Map<[Int; 4], Counts>()
     for latest, counts in reached {
       if counts >= bound { continue }
@@ -494,4 +500,45 @@ test "a longer line that leads to a chord loses no note, if all can be played" (
   set_time_limit(300s)
   piece = arrangement.read(samples.leading_text(seed, notes: 22))
   if unplayable(make(piece).chosen) > 0 { expect counts_below(piece, (0, 0, 1, 0)) == none }
+}
+
+fn ruled_piece(seed: u64, spared: Limb?) -> Arrangement {
+  drawn = if seed % 2 == 0 {
+    tuned.draw(seed, most_notes: 20)
+  } else {
+    tuned.thick(seed, most_notes: 20)
+  }
+
+  Arrangement { ..arrangement.read(drawn.text()), spared }
+}
+
+test "with any rules in her three prices, she gets an answer, and no limb is free for a flagged note" (
+  seed: u64,
+  spared: Limb?,
+  width: Narrow,
+) {
+  set_time_limit(300s)
+  with OldModule = edited.draw(seed, [:stroke, :move, :stance, :stance], may_outlast_rest: false) {
+    expect_no_free_limb(ruled_piece(seed, spared), width)
+    expect_fewest_flagged(tuned.thick(seed, most_notes: 8).text(), width)
+  }
+}
+
+test "with rules anywhere, she gets no answer, or one in her three prices that leaves no limb free" (
+  seed: u64,
+  spared: Limb?,
+  width: Narrow,
+) {
+  set_time_limit(300s)
+  piece = ruled_piece(seed, spared)
+  hers = edited.draw(seed, Place.all, may_outlast_rest: true)
+  plan = with OldModule = hers {
+    make(piece, width) catch Contradiction(_) { return }
+  }
+
+  with OldModule = hers { expect_none_free_in(piece, plan) }
+  with OldModule = Edited { rules: hers.rules.filter(rule => rule.place != :whole) } {
+    limbs = plan.chosen.map(stroke => stroke?.limb)
+    expect priced(old_module.prices_for(piece), piece.tower, piece.notes, limbs) == plan.chosen
+  }
 }
