@@ -12,7 +12,7 @@ None.
 6. Both scores are in my old module's prices.
 7. Every bar that's still too demanding is listed, and no other.
 8. A setting that only repeats the tempo or meter in force changes nothing in the answer.
-9. No note is flagged if a limb is free to play it, with every other note played as it's printed.
+9. Whatever my module forbids, no note is flagged if a limb is free to play it, with every other note played as it's printed.
 10. Two ways of writing the same bells, with the same pedals among them, give exactly the same answer.
 11. The tune never gives way to accompaniment that I didn't mark. However thick or fast the passage, no more tune notes are flagged than when that accompaniment is taken out of the piece, unless fewer marked notes are flagged in return.
 12. A piece with no tune note gets the same answer as if it said nothing about the tune, and a phrase that has nothing flagged without a tune keeps exactly those limbs when I name one.
@@ -37,7 +37,8 @@ None.
 - Each phrase keeps the old split unless the search does strictly better there.
 - A phrase ends at a silence that's long enough for every limb to get anywhere: a second, or the time for a limb to cross its keyboard if that's longer. She has no phrase mark of her own.
 - The old split is unplayable at a note if its limb has no key for it or can't get there. Such a note adds no effort, and doesn't move the limb.
-- If her module allows a stroke beyond her reach or speed, or prices the whole piece differently from its phrases, no assignment is printed, rather than one that may be wrong.
+- A note's whole price is compared with the sum of its three prices in the printed assignment and in each search's answer, even one that isn't printed. An old split that isn't kept isn't compared.
+- If her module allows a stroke beyond her reach or speed, rules out a move or a stance that the search chose after a rest, or prices the whole piece differently from its phrases, no assignment is printed, rather than one that may be wrong.
 - The notes of a chord are listed and priced from low to high.
 - A note's time is its exact time since the start of bar 0, rounded down to a millisecond, however many changes of tempo and meter come before it.
 - A line, and so a comment, ends at LF, CR, CR LF or any other line break in Unicode.

@@ -5,7 +5,7 @@ Gives each note of a carillon arrangement to a fist or a foot. The carillonneur'
 The module's prices, the pitches at which it splits, and the measurements and the effort limit below are estimates, for her to check.
 
 ## Running it
-Building needs Python 3.11 or later and a C compiler. Keep the whole of out/ together, and build again after changing her module. Its prices and measurements have to stay whole numbers, and not be negative, but any price may be `None`, for "can't". If `strike` says that, the limb never gets that bell, and the old split is unplayable where it asks for that. A note that's marked for such a limb is flagged "her module rules it out", unless there's no such bell or no such pedal.
+Building needs Python 3.11 or later and a C compiler. Keep the whole of out/ together, and build again after changing her module. Its prices and measurements have to stay whole numbers, and not be negative, and [a new rule has its place](#a-rule-in-her-module).
 
     stet release -o out/bells
     out/bells examples/air.txt
@@ -30,6 +30,13 @@ That prints [examples/air.out](examples/air.out). With no file, it reads standar
       bar 1: 1 unplayable note
 
 `old` is the old split's limb, with `!` where she couldn't play that. The exit code is 0 even if notes are unplayable. It's 1 if her module fails or contradicts itself, 2 for a mistake in the arguments or the arrangement, and 3 if the output can't be written.
+
+## A rule in her module
+**A rule belongs in one of the three prices** that the search goes by: `strike` for the stroke, `move` or `stance`. If the search gives a note to a limb, and the module's whole price for it isn't the sum of those, the module contradicts itself. That includes "can't". The command then prints no assignment, names the note and its bar, and exits with 1. **A rule that's put elsewhere, such as in `_effort`, may go unnoticed,** since only the limbs that the search chose are checked.
+
+Any price may be `None`, for "can't". If `strike` says that, the limb never gets that bell, and the old split is unplayable where it asks for that. A note that's marked for such a limb is flagged "her module rules it out", unless there's no such bell or no such pedal.
+
+A rest has to free every limb, so a rule in `move` or `stance` goes below the line that returns 0 after one. Otherwise the module may be refused for that too.
 
 ## An arrangement
 A line of notes has a bar, a beat and one or more pitches, as in `12 2.5 C3 F#4 Bb5:RH`. A beat is written `2`, `2.5` or `2+1/3`, and C4 is middle C. She marks a note with `:LH`, `:RH`, `:LF` or `:RF`. Lines may come in any order, and a word that starts with `#` begins a comment. Any other line is a setting:
@@ -150,6 +157,7 @@ The proofs don't cover reading the text, her module, or writing the report, whic
 These depend on her module, so the command checks them, and prints no assignment if one fails. It's proved that no assignment gets past them unchecked.
 - No limb has two bells at once, or too little time for its stroke and the way between two keys. No two hands or feet strike further apart than her reach, plus what one could have moved in between. The check uses her measurements and her module's key positions, but none of its prices, and is proved to pass just when that's true of every two notes.
 - The new assignment's efforts are those that her module gives when it prices the whole piece at once.
+- Each of those efforts is the sum of its prices for the stroke, the move and the stance. The comparison itself is only tested.
 - Her module's measurements are whole numbers, and so are its prices unless they're `None`, and each time it splits or prices a list of notes, it gives one answer for each.
 
 ## What's only tested
@@ -164,7 +172,7 @@ The generated pieces vary the tower, her measurements, the pitches, the limb to 
 - That naming the tune changes only a phrase that has a tune note and had a note flagged, and then for the better, and that a piece with no tune note prints the same as one that says nothing of a tune.
 - That sparing a limb does no worse than a second run without `spare`, in the four counts and then in that limb's notes. NOTES.md has the one case in which the limb's notes aren't guaranteed.
 - That a limb is spared as much as it can be. On generated phrases of up to five notes, the answer matches the best of all assignments. Within a budget of effort it matches an exact search, on short generated phrases and on a few of 100 to 400 notes. Elsewhere, [the limb may get a note](#where-the-search-can-miss) that it could have been spared.
-- That no note is flagged while a limb is free for it, with every other note played as it's printed.
+- That no note is flagged while a limb is free for it, with every other note played as it's printed. That includes generated rules in her module: with one in any place, the command either refuses the module or leaves no limb free.
 - That the search finds a good answer. On generated phrases of up to five notes, it matches the best of all assignments. On those of up to sixteen, with slow limbs and wide keyboards among them, it matches the best in the four counts. Generated lines of 22 notes that lead to a chord lose no note if all can be played.
 
 ## Time and memory

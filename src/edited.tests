@@ -49,7 +49,10 @@ fn Edited.ruled(
 ) -> Effort? {
   var price = try usual
   for rule in @rules {
-    if rule.place == place and rule.limbs.has(limb) and rule.low <= pitch <= rule.high and applies(rule) {
+    if rule.place == place
+        and rule.limbs.has(limb)
+        and rule.low <= pitch <= rule.high
+        and applies(rule) {
       price += try rule.points
     }
   }

@@ -1137,3 +1137,17 @@ test "nothing is printed if her module has a rule where it adds up a note's whol
     })
   }
 }
+
+test "nothing is printed if her module rules out a move that the search chose after a rest"
+    with scenarios {
+  rule = Rule { place: :move, limbs: [:right_foot], low: 60, high: 127, outlasts_rest: true }
+  with OldModule = with_rule(rule) {
+    with_tool(() => {
+      expect run_command("", input: "1 1 G3:RF\n1 2 C6\n1 3 C4 E5 G5") == refusal(
+        1,
+        "the Python module failed: it rules out C4 in bar 1 for a move or a stance after a rest, "
+          + "which should free every limb",
+      )
+    })
+  }
+}

@@ -135,6 +135,16 @@ pub fn make(piece: Arrangement, width: Width = search.usual_width) -> Plan {
     }
   }
 
+  // Each of those prices was compared with her module's for the stroke, the move and the stance.
+  claim if succeeds {
+    any Searcher.find_mispriced(_, notes, limbs, strokes) returned found {
+      found is none
+        and notes == piece.notes
+        and limbs == result.chosen.map(stroke => stroke?.limb)
+        and strokes == result.chosen
+    }
+  }
+
   // It's all within her reach and speed.
   claim if succeeds {
     any OldModule.body() returned usual {
@@ -167,7 +177,9 @@ pub fn make(piece: Arrangement, width: Width = search.usual_width) -> Plan {
 
   // The phrases were priced apart, which is only right if a rest frees every limb, as it should.
   limbs = plan.chosen.map(stroke => stroke?.limb)
-  if priced(prices, piece.tower, piece.notes, limbs) != plan.chosen {
+  whole = priced(prices, piece.tower, piece.notes, limbs)
+  check_sums(edit searcher, piece.notes, limbs, whole)
+  if whole != plan.chosen {
     fail Contradiction { message: "its prices for the whole piece aren't those for its phrases" }
   }
 
@@ -371,7 +383,8 @@ fn with_every_note(
 
   limbs = rival.map(stroke => stroke?.limb)
   known = Route { limbs, by_spared: played_by(spared, rival), effort: effort(rival) }
-  searched = priced(prices, tower, notes, searcher.most_sparing(notes, spared, known, budget).limbs)
+  route = searcher.most_sparing(notes, spared, known, budget)
+  searched = as_searched(edit searcher, prices, tower, notes, route.limbs)
   if budget is some(most) and effort(searched) > most { return rival }
   if is_better(notes, searched, rival, spared) { searched } else { rival }
 }
@@ -398,7 +411,8 @@ fn improved(
   found = quickly_improved(edit searcher, prices, tower, notes, rival, spared)
   if unplayable(found) == 0 { return found }
 
-  searched = priced(prices, tower, notes, searcher.with_foresight(notes, spared))
+  limbs = searcher.with_foresight(notes, spared)
+  searched = as_searched(edit searcher, prices, tower, notes, limbs)
   if not is_better(notes, searched, found, spared) { return found }
 
   // In a long phrase, even that search can leave room for a note.
@@ -428,7 +442,8 @@ fn quickly_improved(
   // Where a limb is spared, the rival has already been searched for, and is hard to match unguided.
   rival_limbs = rival.map(stroke => stroke?.limb)
   guide = if spared is none { none } else { some(rival_limbs[..]) }
-  searched = priced(prices, tower, notes, searcher.limbs_for(notes, spared: spared, guide: guide))
+  limbs = searcher.limbs_for(notes, spared: spared, guide: guide)
+  searched = as_searched(edit searcher, prices, tower, notes, limbs)
   best = if is_better(notes, searched, rival, spared) { searched } else { rival }
 
   // An unmarked note can only be to blame if there is one, and a marked note or a tune note is
@@ -463,8 +478,46 @@ fn with_free_limbs_used(
 
   if unplayable(found) == 0 { return found }
   limbs = searcher.filled_in(notes, found.map(stroke => stroke?.limb), _ => true, spared)
-  filled = priced(prices, tower, notes, limbs)
+  filled = as_searched(edit searcher, prices, tower, notes, limbs)
   if is_better(notes, filled, found, spared) { filled } else { found }
+}
+
+// Has her module price limbs that a search found playable. If it disagrees, it has a rule that the
+// search can't see, and flagging the note would hide that another limb may be free for it.
+fn as_searched(
+  edit searcher: Searcher,
+  prices: Prices,
+  tower: Tower,
+  notes: [Note],
+  limbs: [Limb?],
+) -> List<Stroke?> {
+  require limbs.size == notes.size
+  claim if succeeds { all_keep_rules(tower, notes, result) }
+  claim if succeeds {
+    every i in 0..notes.size { result[i]?.limb == limbs[i] }
+  }
+
+  strokes = priced(prices, tower, notes, limbs)
+  check_sums(edit searcher, notes, limbs, strokes)
+  for index, note in notes {
+    if strokes[index]?.limb != limbs[index] {
+      fail Contradiction {
+        message: "it rules out {note.name} in bar {note.bar} for a move or a stance after a rest, "
+          + "which should free every limb",
+      }
+    }
+  }
+
+  strokes
+}
+
+fn check_sums(edit searcher: Searcher, notes: [Note], limbs: [Limb?], strokes: [Stroke?]) {
+  at = searcher.find_mispriced(notes, limbs, strokes) else return
+  Note { name, bar, .. } = notes[at]
+  fail Contradiction {
+    message: "its whole price for {name} in bar {bar} isn't the sum of its prices for the stroke, "
+      + "the move and the stance, and a rule belongs in one of those three prices",
+  }
 }
 
 // Some of a phrase's notes, which the others mustn't crowd out.
@@ -573,8 +626,8 @@ fn with_essentials_saved(
     invariant best == found or not loses_no_more(notes, found, best)
 
     if losses(notes, bare) < losses(notes, best) {
-      kept = played(notes, bare, :essential)
-      searched = priced(prices, tower, notes, searcher.limbs_for(notes, kept, spared))
+      limbs = searcher.limbs_for(notes, kept: played(notes, bare, :essential), spared: spared)
+      searched = as_searched(edit searcher, prices, tower, notes, limbs)
       best = if is_better(notes, searched, bare, spared) { searched } else { bare }
     }
 

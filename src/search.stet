@@ -6,6 +6,7 @@ part foresight, sparing
 
 import arrays
 import ./arrangement { Arrangement }
+import ./assignment { Stroke }
 import ./music { Limb, Note, Pitch, Tower }
 import ./old_module { Effort, Link, Prices }
 
@@ -156,35 +157,45 @@ pub fn Searcher.filled_in(
   is_wanted: fn(Note) -> Bool,
   spared: Limb? = none,
 ) -> List<Limb?> {
-  var next: [Size?; 4] = [none; 4], ahead = List.filled(notes.size, next)
-  for index, limb in reverse given {
+  var limbs = copy given
+  loop {
+    ahead = next_notes(limbs)
+    var latest: [Size?; 4] = [none; 4], has_changed = false
+    for index, note in notes {
+      if limbs[index] is none and is_wanted(note) {
+        limbs[index] = @easiest_free(index, notes, latest, ahead, spared)
+        if limbs[index] is not none { has_changed = true }
+      }
+
+      if limbs[index] is some(limb) { latest[Int(limb)] = index }
+    }
+
+    // A limb's new note may take it out of its partner's way, and so free it for an earlier one.
+    if not has_changed { return limbs }
+  }
+}
+
+// For each note, the index of each limb's first note after it.
+fn next_notes(limbs: [Limb?]) -> List<[Size?; 4]> {
+  var next: [Size?; 4] = [none; 4], ahead = List.filled(limbs.size, next)
+  for index, limb in reverse limbs {
     ahead[index] = next
     if limb is some(it) { next[Int(it)] = index }
   }
 
-  var limbs = List<Limb?>(), latest: [Size?; 4] = [none; 4]
-  for index, note in notes {
-    var limb = given[index]
-    if limb is none and is_wanted(note) {
-      limb = @easiest_free(note, notes, latest, ahead[index], spared)
-    }
-
-    if limb is some(it) { latest[Int(it)] = index }
-    limbs.push(limb)
-  }
-
-  limbs
+  ahead
 }
 
-// `latest` and `next` have the index of each limb's note before this one, and after it.
+// `latest` has the index of each limb's note before this one, and `ahead` is from `next_notes`.
 fn Searcher.easiest_free(
   edit self,
-  note: Note,
+  index: Size,
   notes: [Note],
   latest: [Size?; 4],
-  next: [Size?; 4],
+  ahead: [[Size?; 4]],
   spared: Limb?,
 ) -> Limb? {
+  note = notes[index]
   var links = [free; 4], efforts = List<(Limb, Int)>()
   for limb in Limb.all {
     if latest[Int(limb)] is some(at) { links[Int(limb)] = @link(limb, notes[at], note) }
@@ -192,13 +203,31 @@ fn Searcher.easiest_free(
 
   for limb in Limb.all {
     strike = @strike(limb, note) else continue
-    if @spoiled(limb, note, notes, next) is not none { continue }
     move = links[Int(limb)].move else continue
     stance = links[Int(limb.partner)].stance else continue
-    efforts.push((limb, Int(strike) + move + stance))
+    if @can_go_on(limb, index, notes, ahead) { efforts.push((limb, Int(strike) + move + stance)) }
   }
 
   efforts.min_by(((limb, effort)) => (limb == spared, effort))?.0
+}
+
+// Whether the limb can get from the note at `index` to its next, and its partner play all its own
+// notes meanwhile. A rule in her module may forbid any one of those and allow the others.
+fn Searcher.can_go_on(
+  edit self,
+  limb: Limb,
+  index: Size,
+  notes: [Note],
+  ahead: [[Size?; 4]],
+) -> Bool {
+  (note, own) = (notes[index], ahead[index][Int(limb)])
+  if own is some(next) and @link(limb, note, notes[next]).move is none { return false }
+  var at = index
+  loop {
+    at = ahead[at][Int(limb.partner)] else return true
+    if at > (own else notes.size) or notes[at].ms - note.ms >= @rest_ms { return true }
+    if @link(limb, note, notes[at]).stance is none { return false }
+  }
 }
 
 // Offers each way that continues one of `ways` with the turn's note, played or left out.
@@ -248,12 +277,15 @@ fn Searcher.extended(edit self, ways: [Way], notes: [Note], turn: Turn) -> List<
   @continue_each(ways, notes, turn, way => keep_if_best(edit best, way))
   var extended = ranked(best.values(), notes)
 
-  // A safe way always leads on to another, so it's enough to save half the room for them.
-  var risky = 0
-  extended.retain(way => {
-    if not way.is_safe { risky += 1 }
-    way.is_safe or risky <= @width / 2
-  })
+  // A safe way leads on to another, so it's enough to save half the room for them. Only an odd rule
+  // in her module can leave none.
+  if extended.any(way => way.is_safe) {
+    var risky = 0
+    extended.retain(way => {
+      if not way.is_safe { risky += 1 }
+      way.is_safe or risky <= @width / 2
+    })
+  }
 
   narrow(edit extended, @width)
   extended
@@ -341,11 +373,51 @@ fn Searcher.strike(edit self, limb: Limb, note: Note) -> Effort? {
   @strikes.get_or_insert_by((limb, note.pitch), () => @prices.strike(limb, note.pitch))
 }
 
+// `strokes` has her module's whole prices for the limbs. Returns the index of a note for which that
+// isn't the sum of the three prices that the search goes by, if there is one.
+pub fn Searcher.find_mispriced(
+  edit self,
+  notes: [Note],
+  limbs: [Limb?],
+  strokes: [Stroke?],
+) -> Size? {
+  var latest: [Size?; 4] = [none; 4]
+  for index, note in notes {
+    limb = limbs[index] else continue
+    whole = strokes[index].map(stroke => Int(stroke.effort))
+    if whole != @sum_of_prices(limb, note, notes, latest) { return index }
+    if whole is not none { latest[Int(limb)] = index }
+  }
+
+  none
+}
+
+// `latest` has the index of each limb's note before this one.
+fn Searcher.sum_of_prices(
+  edit self,
+  limb: Limb,
+  note: Note,
+  notes: [Note],
+  latest: [Size?; 4],
+) -> Int? {
+  var sum = Int(try @strike(limb, note))
+  if latest[Int(limb)] is some(at) { sum += try @her_link(limb, notes[at], note).move }
+  if latest[Int(limb.partner)] is some(at) {
+    sum += try @her_link(limb.partner, notes[at], note).stance
+  }
+
+  sum
+}
+
 const free = Link { move: 0, stance: 0 }
 
+// Takes her module's word that a rest frees a limb.
 fn Searcher.link(edit self, limb: Limb, earlier: Note, later: Note) -> Link {
+  if later.ms - earlier.ms >= @rest_ms { free } else { @her_link(limb, earlier, later) }
+}
+
+fn Searcher.her_link(edit self, limb: Limb, earlier: Note, later: Note) -> Link {
   gap_ms = later.ms - earlier.ms
-  if gap_ms >= @rest_ms { return free }
   key = (limb, earlier.pitch, later.pitch, gap_ms)
   if @links.get(key) is some(known) { return known }
   link = @prices.link(limb, earlier.pitch, later.pitch, gap_ms)

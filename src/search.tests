@@ -1,6 +1,7 @@
 import ./arrangement { Arrangement }
 import ./assignment
-import ./old_module
+import ./edited { Edited, Rule }
+import ./old_module { OldModule }
 import ./samples { Sample }
 import ./tuned
 import ./varied
@@ -353,4 +354,26 @@ test "a budget is spent in full where every bar is as good a bargain" {
   set_time_limit(120s)
   bars = List.filled_by(100, bar => "{bar} 1 C6\n{bar} 2 G5\n{bar} 3 E5\n{bar} 4 D5")
   expect_best_for_each_budget("tempo 70\n{bars.join("\n")}", :right_hand)
+}
+
+// The limbs that are filled in if the right fist can't strike C7 while the left is on C5.
+fn filled_under_rule(text: Str, given: [Limb?]) -> Text {
+  rule = Rule { place: :stance, limbs: [:right_hand], low: 96, high: 96, earlier: [72] }
+  with OldModule = Edited { rules: [rule] } {
+    piece = arrangement.read(text)
+    prices = old_module.prices_for(piece)
+    var searcher = Searcher(prices, piece)
+    searcher.filled_in(piece.notes, given, _ => true).map(limb => limb?.label else "-").join(" ")
+  }
+}
+
+test "a limb is free just if its partner can play every note until the limb's next" {
+  expect filled_under_rule("1 1 C5:LH\n1 1.3 B6\n1 1.6 C7", [none, :right_hand, :right_hand])
+    == "- RH RH"
+  expect filled_under_rule("1 1 C5:LH\n1 1.3 D5\n1 1.6 C7", [none, :left_hand, :right_hand])
+    == "LH LH RH"
+
+  // Here the C5 is only freed once the D5 has been filled in.
+  expect filled_under_rule("1 1 C5:LH\n1 1.3 D5:LH\n1 1.6 C7", [none, none, :right_hand])
+    == "LH LH RH"
 }
