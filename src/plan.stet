@@ -408,37 +408,6 @@ fn improved(
     spares_marked(notes, result, spared) and spares_tune(notes, result, spared)
   }
 
-  found = quickly_improved(edit searcher, prices, tower, notes, rival, spared)
-  if unplayable(found) == 0 { return found }
-
-  limbs = searcher.with_foresight(notes, spared)
-  searched = as_searched(edit searcher, prices, tower, notes, limbs)
-  if not is_better(notes, searched, found, spared) { return found }
-
-  // In a long phrase, even that search can leave room for a note.
-  saved = with_essentials_saved(edit searcher, prices, tower, notes, searched, searched, spared)
-  with_free_limbs_used(edit searcher, prices, tower, notes, saved, spared)
-}
-
-// The same, by a search that looks no further ahead than the next marked notes.
-fn quickly_improved(
-  edit searcher: Searcher,
-  prices: Prices,
-  tower: Tower,
-  notes: [Note],
-  rival: [Stroke?],
-  spared: Limb?,
-) -> List<Stroke?> {
-  proved require all_keep_rules(tower, notes, rival)
-  proved require spared is none or not is_playable(rival)
-  claim if succeeds {
-    all_keep_rules(tower, notes, result) and improves(notes, result, rival, spared)
-  }
-
-  claim if succeeds {
-    spares_marked(notes, result, spared) and spares_tune(notes, result, spared)
-  }
-
   // Where a limb is spared, the rival has already been searched for, and is hard to match unguided.
   rival_limbs = rival.map(stroke => stroke?.limb)
   guide = if spared is none { none } else { some(rival_limbs[..]) }
@@ -449,7 +418,7 @@ fn quickly_improved(
   // An unmarked note can only be to blame if there is one, and a marked note or a tune note is
   // flagged.
   if losses(notes, best) == (0, 0) or notes.all(note => note.marking is not none) {
-    return with_free_limbs_used(edit searcher, prices, tower, notes, best, spared)
+    return with_notes_saved(edit searcher, prices, tower, notes, best, spared)
   }
 
   var alone = by_itself(edit searcher, prices, tower, notes, :marked, spared)
@@ -459,6 +428,32 @@ fn quickly_improved(
   }
 
   saved = with_essentials_saved(edit searcher, prices, tower, notes, best, alone, spared)
+  with_notes_saved(edit searcher, prices, tower, notes, saved, spared)
+}
+
+// If a note is still flagged once the free limbs are used, this searches again with foresight.
+fn with_notes_saved(
+  edit searcher: Searcher,
+  prices: Prices,
+  tower: Tower,
+  notes: [Note],
+  found: [Stroke?],
+  spared: Limb?,
+) -> List<Stroke?> {
+  proved require all_keep_rules(tower, notes, found)
+  claim if succeeds {
+    all_keep_rules(tower, notes, result) and improves(notes, result, found, spared)
+  }
+
+  filled = with_free_limbs_used(edit searcher, prices, tower, notes, found, spared)
+  if unplayable(filled) == 0 { return filled }
+
+  limbs = searcher.with_foresight(notes, spared)
+  searched = as_searched(edit searcher, prices, tower, notes, limbs)
+  if not is_better(notes, searched, filled, spared) { return filled }
+
+  // In a long phrase, even that search can leave room for a note.
+  saved = with_essentials_saved(edit searcher, prices, tower, notes, searched, filled, spared)
   with_free_limbs_used(edit searcher, prices, tower, notes, saved, spared)
 }
 
