@@ -128,9 +128,9 @@ The search follows the 1,000 easiest positions of her limbs from note to note. I
 - where one note can keep a limb from another that's more than 64 notes later, which is as far as foresight goes, or
 - where there are more than 128 ways to go on from some note, of which none is as good as another for both the notes that it loses and the limbs that it needs free.
 
-In a phrase of any length, the search can miss the least effort, or the fewest notes for a spared limb, where there are more than 1,000 positions.
+In a phrase of any length, the search can miss the least effort, or the fewest notes for a spared limb, where there are more than 1,000 positions. Where the old split's effort limits the sparing, it can miss those in any long phrase.
 
-All of that depends on how many notes come within the time that a limb needs to cross its keyboard, which is about a second at her usual measurements and tower. So there it takes a thick or fast passage. **Slow limbs and wide keyboards lengthen that time, and then a slow, thin passage can be enough.** At `feet speed 100` it's nearly ten seconds, and a slow stroke or a wider pedalboard adds to it too. If she suspects a miss, she can mark the flagged note or its neighbors, and the search keeps those limbs free.
+The rest depends on how many notes come within the time that a limb needs to cross its keyboard, which is about a second at her usual measurements and tower. So there it takes a thick or fast passage. **Slow limbs and wide keyboards lengthen that time, and then a slow, thin passage can be enough.** At `feet speed 100` it's nearly ten seconds, and a slow stroke or a wider pedalboard adds to it too. If she suspects a miss, she can try marking the flagged note or its neighbors.
 
 ## What's proved
 When the command succeeds, it has read the arrangement, made an assignment, and printed its report on that assignment. These hold of the notes as they were read, whatever the search and her module answer. A *phrase* runs from one long rest to the next, and her module says how long that is.
@@ -176,4 +176,4 @@ The generated pieces vary the tower, her measurements, the pitches, the limb to 
 - That the search finds a good answer. On generated phrases of up to five notes, it matches the best of all assignments. On those of up to sixteen, with slow limbs and wide keyboards among them, it matches the best in the four counts. Generated lines of 22 notes that lead to a chord lose no note if all can be played.
 
 ## Time and memory
-A piece of 3,000 notes takes 2 or 3 seconds, and one of 50,000 about 20 seconds and 170 MB. If it's far too thick and fast to play, and has to be searched again, 50,000 notes can take a minute and 270 MB. A phrase that has a tune and loses notes is searched with and without its tune, which takes two or three times as long, and little more memory. Sparing a limb takes two or three times as long again: 50,000 notes that are far too thick, with a tune, took 72 seconds. Where the old split's effort limits the sparing, it can take twice the memory, and in a very fast phrase nine times as long.
+A piece of 3,000 notes takes 2 or 3 seconds, and one of 50,000 about 20 seconds and 170 MB. If it's far too thick and fast to play, and has to be searched again, 50,000 notes can take a minute and 270 MB. Searching a phrase with foresight adds little at her usual measurements, but with very slow limbs it can double the time and the memory. A phrase that has a tune and loses notes is searched with and without its tune, which takes two or three times as long, and little more memory. Sparing a limb takes two or three times as long again: 50,000 notes that are far too thick, with a tune, took 72 seconds. Where the old split's effort limits the sparing, it can take twice the memory, and in a very fast phrase nine times as long. Slow feet make even a thin passage costly: 10,000 notes at `feet speed 100`, with a foot spared, take about 10 seconds and 50 MB.
