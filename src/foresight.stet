@@ -120,14 +120,18 @@ fn worth_keeping(take endings: List<Ending>, room: Int) -> List<Ending> {
   var kept = List<Ending>()
   for ending in endings {
     if kept.size >= room and ending.barred != [0; 4] { continue }
-    allowed = arrays.map(ending.barred, notes => ~notes)
+    allowed = all_but(ending.barred)
     if kept.all(it => overlap(it.barred, allowed)) { kept.push(ending) }
   }
 
   kept
 }
 
-fn a_note_back(sets: Earlier) -> Earlier { arrays.map(sets, notes => notes >> 1) }
+fn a_note_back(sets: Earlier) -> Earlier {
+  [sets[0] >> 1, sets[1] >> 1, sets[2] >> 1, sets[3] >> 1]
+}
+
+fn all_but(sets: Earlier) -> Earlier { [~sets[0], ~sets[1], ~sets[2], ~sets[3]] }
 
 fn overlap(a: Earlier, b: Earlier) -> Bool {
   (a[0] & b[0]) | (a[1] & b[1]) | (a[2] & b[2]) | (a[3] & b[3]) != 0

@@ -4,7 +4,6 @@
 // the ways that leave the limbs in the same position, only the easiest is followed further.
 part foresight, sparing
 
-import arrays
 import ./arrangement { Arrangement }
 import ./assignment { Stroke }
 import ./music { Limb, Note, Pitch, Tower }
