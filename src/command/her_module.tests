@@ -22,7 +22,7 @@ test "a limb never gets a bell for which her module says that it can't strike"
   })
 }
 
-test "a missing bell or pedal comes before her module's rule, and an unmarked note has no new reason"
+test "her module's rule is given as the reason only for a marked note whose limb has a key for it"
     with scenarios,
       OldModule = with_rule(Rule { place: :stroke, limbs: Limb.all, low: 48, high: 69 }) {
   with_tool(() => {

@@ -2,22 +2,23 @@
 import server/scenarios
 import ../main { answer, with_tool }
 
+// A foot is the easiest limb for each C3, but the chord needs both feet far from there.
+const repeats_then_chord = """
+  1 1 C3
+  1 1.5 C3
+  1 2 C3
+  1 2.5 C3
+  1 3 C3
+  1 3.5 C3
+  1 4 C3
+  1 4.5 C3
+  2 1 E4 G4 C5 E5
+  """
+
 test "with slow feet, a fist takes the repeated notes, so that the chord loses none"
     with scenarios {
   with_tool(() => {
-    source = """
-      feet speed 200
-      1 1 C3
-      1 1.5 C3
-      1 2 C3
-      1 2.5 C3
-      1 3 C3
-      1 3.5 C3
-      1 4 C3
-      1 4.5 C3
-      2 1 E4 G4 C5 E5
-      """
-    expect answer(source) == """
+    expect answer("feet speed 200\n{repeats_then_chord}") == """
       bar  beat  note  limb  effort  old  remarks
         1  1     C3    LH        38  LF   baton for pedal
         1  1.5   C3    LH        45  LF   baton for pedal
@@ -45,20 +46,7 @@ test "with slow feet, a fist takes the repeated notes, so that the chord loses n
 
 test "with slow feet, the tune and its accompaniment are all played" with scenarios {
   with_tool(() => {
-    source = """
-      tune top
-      feet speed 200
-      1 1 C3
-      1 1.5 C3
-      1 2 C3
-      1 2.5 C3
-      1 3 C3
-      1 3.5 C3
-      1 4 C3
-      1 4.5 C3
-      2 1 E4 G4 C5 E5
-      """
-    expect answer(source) == """
+    expect answer("tune top\nfeet speed 200\n{repeats_then_chord}") == """
       bar  beat  note  limb  effort  old  remarks
         1  1     C3    LH        38  LF   tune, baton for pedal
         1  1.5   C3    LH        45  LF   tune, baton for pedal
@@ -86,20 +74,7 @@ test "with slow feet, the tune and its accompaniment are all played" with scenar
 
 test "sparing a very slow foot loses no note" with scenarios {
   with_tool(() => {
-    source = """
-      feet speed 100
-      1 1 C3
-      1 1.5 C3
-      1 2 C3
-      1 2.5 C3
-      1 3 C3
-      1 3.5 C3
-      1 4 C3
-      1 4.5 C3
-      2 1 E4 G4 C5 E5
-      spare RF
-      """
-    expect answer(source) == """
+    expect answer("feet speed 100\n{repeats_then_chord}\nspare RF") == """
       bar  beat  note  limb  effort  old  remarks
         1  1     C3    LH        38  LF   baton for pedal
         1  1.5   C3    LH        45  LF   baton for pedal
