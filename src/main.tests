@@ -1,6 +1,6 @@
 // Runs the real main, and the real Python module, on a simulated machine. The tests in command/ do
 // the same with these helpers, and have a file for each subject.
-import server/scenarios { CommandResult, run_command }
+import server/scenarios { CommandResult, run_command, write_file }
 
 pub const piece = "1 1 C3\n1 2 C6\n"
 
@@ -45,5 +45,45 @@ test "an arrangement comes from a file or from standard input" with scenarios {
     expect run_command("", input: piece) == CommandResult { stdout: printed }
     expect run_command("", input: "").stdout.ends_with("No bar is too demanding.\n")
     expect run_command("--help").stdout.contains("usage")
+  })
+}
+
+test "a file may have comments, flats, thirds of a beat and CR LF, in any order" with scenarios {
+  carol = "# A carol\r\n2 1 Bb4 F3  # held\r\ntempo 66\r\n1 3+1/3 Eb5\r\n"
+    + "beats 3\r\n1 3 F5 D3\r\n1 3+2/3 Db5\r\n"
+  stdout = """
+    bar  beat   note  limb  effort  old  remarks
+      1  3      D3    LF        21  LF
+      1  3      F5    RH        10  RH
+      1  3+1/3  Eb5   LH        11  RH   other hand
+      1  3+2/3  Db5   RH        44  RH
+      2  1      F3    RF        22  LF   other foot
+      2  1      Bb4   LH        27  LH
+
+                    effort  unplayable
+    old split          173           0
+    new assignment     135           0
+
+    No bar is too demanding.
+
+    """
+  with_tool(() => {
+    write_file("carol.txt", carol)
+    expect run_command("carol.txt") == CommandResult { stdout }
+  })
+}
+
+test "an arrangement with no notes gets an empty report" with scenarios {
+  with_tool(() => {
+    expect answer("# Nothing yet\n") == """
+      bar  beat  note  limb  effort  old  remarks
+
+                      effort  unplayable
+      old split            0           0
+      new assignment       0           0
+
+      No bar is too demanding.
+
+      """
   })
 }

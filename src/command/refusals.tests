@@ -26,3 +26,10 @@ test "sparing two limbs, or one limb twice, is refused" with scenarios {
       == refusal(2, "line 3: that's already been set")
   })
 }
+
+test "one bell twice at one time is refused, however it's spelled" with scenarios {
+  with_tool(() => {
+    expect run_command("", input: "1 1.5 C#4\n1 1+1/2 Db4\n")
+      == refusal(2, "line 2: Db4 is already struck at that time")
+  })
+}

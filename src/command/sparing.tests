@@ -217,3 +217,46 @@ test "a fist isn't spared in a slow phrase, since that takes more effort than th
       """
   })
 }
+
+test "a spared fist plays the note that's marked for it, which counts among its notes"
+    with scenarios {
+  with_tool(() => {
+    expect answer("spare LH\ntempo 80\n1 1 C4\n1 2 G4:LH\n1 3 B4:RH D5:RH E4\n") == """
+      bar  beat  note  limb  effort  old  remarks
+        1  1     C4    RF        18  LH   pedal for baton
+        1  2     G4    LH        10  LH   marked LH
+        1  3     E4    RF        18  LH   pedal for baton
+        1  3     B4    -          -  RH   marked RH, UNPLAYABLE: clashes with another marking
+        1  3     D5    RH        10  RH!  marked RH
+
+                      effort  unplayable  by LH
+      old split           83           1      3
+      new assignment      56           1      1
+      Unplayable notes add no effort, so playing more of them can raise the score.
+
+      Too demanding:
+        bar 1: 1 unplayable note
+
+      """
+  })
+}
+
+test "the scores count a spared limb's notes over all the phrases" with scenarios {
+  with_tool(() => {
+    expect answer("spare RH\n1 1 C6\n3 1 C#3 C6\n") == """
+      bar  beat  note  limb  effort  old  remarks
+        1  1     C6    RH        10  RH
+        3  1     C#3   -          -  LF!  UNPLAYABLE: no such bell
+        3  1     C6    LH        18  RH   other hand
+
+                      effort  unplayable  by RH
+      old split           20           1      2
+      new assignment      28           1      1
+      Unplayable notes add no effort, so playing more of them can raise the score.
+
+      Too demanding:
+        bar 3: 1 unplayable note
+
+      """
+  })
+}

@@ -1,6 +1,6 @@
-// How the tempo and the meter set the time that a limb has between two notes.
+// How the tempo and the meter set the time between two notes, and the length of a bar.
 import server/scenarios { run_command }
-import ../main { rows, with_tool }
+import ../main { answer, rows, with_tool }
 
 test "a change of meter or tempo doesn't shift the notes" with scenarios {
   with_tool(() => {
@@ -32,5 +32,23 @@ test "a setting that repeats the tempo or meter in force changes nothing" with s
     for repeat in ["tempo 72 from 1", "beats 4 from 1", "tempo 72", "beats 3 from 2"] {
       expect run_command("", input: prelude + repeat) == answer
     }
+  })
+}
+
+test "a pickup in a bar of its own length is judged alone" with scenarios {
+  with_tool(() => {
+    expect answer("limit 5\nbeats 1\nbeats 4 from 1\n0 1 G4\n1 1 C5\n") == """
+      bar  beat  note  limb  effort  old  remarks
+        0  1     G4    LH        10  LH
+        1  1     C5    RH        10  RH
+
+                      effort  unplayable
+      old split           20           0
+      new assignment      20           0
+
+      Too demanding:
+        bar 0: effort of 10 a second, over her limit of 5
+
+      """
   })
 }

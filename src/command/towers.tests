@@ -123,3 +123,26 @@ test "the usual pedals all count on the usual tower" with scenarios {
       """
   })
 }
+
+test "a tower with no pedals leaves every note to the fists" with scenarios {
+  with_tool(() => {
+    expect answer("pedals\nhands reach 300\n1 1 C3 C4\n1 3 G4 E5\n2 1 C3:LF\n") == """
+      bar  beat  note  limb  effort  old  remarks
+        1  1     C3    -          -  LF!  UNPLAYABLE: no limb is free within reach
+        1  1     C4    LH        20  LH
+        1  3     G4    LH        10  LH
+        1  3     E5    RH        10  RH
+        2  1     C3    -          -  LF!  marked LF, UNPLAYABLE: no such pedal
+
+                      effort  unplayable
+      old split           40           2
+      new assignment      40           2
+      Unplayable notes add no effort, so playing more of them can raise the score.
+
+      Too demanding:
+        bar 1: 1 unplayable note
+        bar 2: 1 unplayable note
+
+      """
+  })
+}
