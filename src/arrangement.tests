@@ -1,4 +1,4 @@
-import ./varied
+import ./testing/random_settings
 
 test "notes come back in order, with their spelling, time and marking" {
   text =
@@ -120,7 +120,7 @@ test "repeating the tempo or the meter moves no note" (
 }
 
 test "every note and setting is read as it was written, in whatever order" (seed: u64) {
-  drawn = varied.draw(seed)
+  drawn = random_settings.draw(seed)
   piece = read(drawn.text)
   expect piece.notes.map(it => (Int(it.bar), it.beat, it.name, Int(it.pitch), it.marking))
     == drawn.notes.map(it => (it.bar, it.beat, it.name, it.pitch, it.marking))
@@ -150,7 +150,7 @@ table LineEnd         | written: Str {
 }
 
 test "however its lines end, comments take nothing from a piece" (seed: u64, ends: [LineEnd; 3]) {
-  plain = varied.draw(seed).text
+  plain = random_settings.draw(seed).text
   var text = ""
   for index, line in plain.lines() {
     text.add("{line}{if index % 2 == 0 { " # 1 1 C4 – très doux" } else { "" }}")

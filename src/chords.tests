@@ -1,5 +1,5 @@
 import ./arrangement
-import ./tuned
+import ./testing/random_tunes
 
 // The names of the notes that have the role.
 fn named(text: Str, wanted: Role) -> Text {
@@ -56,7 +56,7 @@ test "a note doesn't double one that the tower lacks" {
 }
 
 test "every note of a drawn piece has the role that the rules give it" (seed: u64) {
-  for drawn in [tuned.draw(seed), tuned.thick(seed)] {
+  for drawn in [random_tunes.draw(seed), random_tunes.thick(seed)] {
     expect arrangement.read(drawn.text()).notes.map(it => (it.role == :tune, it.role == :double))
       == drawn.notes.map(it => (it.is_tune, it.is_double))
   }
@@ -65,7 +65,7 @@ test "every note of a drawn piece has the role that the rules give it" (seed: u6
 test "some of a piece's notes get the roles that they'd have if only they were written" (
   seed: u64,
 ) {
-  drawn = tuned.thick(seed)
+  drawn = random_tunes.thick(seed)
   piece = arrangement.read(drawn.text())
   expect with_roles(piece.tower, piece.notes.filter(note => note.pitch % 5 < 3))
     == arrangement.read(drawn.text_with(note => note.written.pitch % 5 < 3)).notes

@@ -1,7 +1,8 @@
-import ./edited { Edited, Place }
-import ./samples { Sample }
-import ./tuned { Tuned }
-import ./varied { Measures }
+import ./testing/added_rules { ModuleWithRules, Place }
+import ./testing/close_notes { Sample }
+import ./testing/passages
+import ./testing/random_settings { Measures }
+import ./testing/random_tunes { PieceWithTune }
 
 fn labels(strokes: [Stroke?]) -> Text { strokes.map(each => each?.limb.label else "-").join(" ") }
 
@@ -36,7 +37,7 @@ fn crossing_ms(keys: Set<Int>, half_key_mm: Int, pair: Measures) -> Int {
 test "a rest is a second, or the time to cross the batons or the pedals that have bells" (
   seed: u64,
 ) {
-  drawn = varied.draw(seed)
+  drawn = random_settings.draw(seed)
   hands_ms = crossing_ms(drawn.bells, 23, drawn.hands)
   feet_ms = crossing_ms(drawn.pedals.filter(pitch => drawn.bells.has(pitch)), 43, drawn.feet)
   expect old_module.prices_for(arrangement.read(drawn.text)).rest_ms()
@@ -57,11 +58,11 @@ fn expect_whole_piece_prices(piece: Arrangement, width: Width) {
 }
 
 test "both scores are what her module gives for the piece as a whole" (drawn: List<Sample>) {
-  expect_whole_piece_prices(samples.piece_of(drawn), width: 2)
+  expect_whole_piece_prices(close_notes.piece_of(drawn), width: 2)
 }
 
 test "both scores are her module's in a varied piece" (seed: u64, width: Narrow) {
-  expect_whole_piece_prices(varied.piece(seed), width)
+  expect_whole_piece_prices(random_settings.piece(seed), width)
 }
 
 test "each phrase keeps the old split, unless it gets something strictly better" (
@@ -69,7 +70,7 @@ test "each phrase keeps the old split, unless it gets something strictly better"
   width: Narrow,
 ) {
   set_time_limit(120s)
-  for piece in [varied.piece(seed), arrangement.read(tuned.draw(seed).text())] {
+  for piece in [random_settings.piece(seed), arrangement.read(random_tunes.draw(seed).text())] {
     plan = make(piece, width)
     for phrase in phrases(piece) {
       expect phrase.all(i => plan.chosen[i] == plan.split[i])
@@ -120,14 +121,18 @@ fn half_keys(name: Str) -> Int {
 }
 
 test "no limb is in two places at once, or moves faster than she can" (drawn: List<Sample>) {
-  expect_possible(make(samples.piece_of(drawn)), varied.her_hands, varied.her_feet)
+  expect_possible(
+    make(close_notes.piece_of(drawn)),
+    random_settings.her_hands,
+    random_settings.her_feet,
+  )
 }
 
 test "whatever her measurements, no limb goes too far, too fast or too far across" (
   seed: u64,
   width: Narrow,
 ) {
-  drawn = varied.draw(seed)
+  drawn = random_settings.draw(seed)
   expect_possible(make(arrangement.read(drawn.text), width), drawn.hands, drawn.feet)
 }
 
@@ -142,14 +147,18 @@ test "no more marked notes are flagged than with the unmarked ones taken out" (
   width: Narrow,
 ) {
   set_time_limit(120s)
-  for piece in [samples.crowded_piece(seed), varied.piece(seed)] {
+  for piece in [passages.crowded_piece(seed), random_settings.piece(seed)] {
     alone = Arrangement { ..piece, notes: piece.notes.filter(note => note.marking is not none) }
     expect flagged_markings(make(piece, width)).size <= flagged_markings(make(alone, width)).size
   }
 }
 
 fn hard_pieces(seed: u64) -> List<Arrangement> {
-  [samples.crowded_piece(seed), varied.piece(seed), arrangement.read(tuned.thick(seed).text())]
+  [
+    passages.crowded_piece(seed),
+    random_settings.piece(seed),
+    arrangement.read(random_tunes.thick(seed).text()),
+  ]
 }
 
 test "leaving out the unmarked notes wouldn't make room for a marked one that's flagged" (
@@ -215,10 +224,12 @@ test "naming the tune changes a phrase only if it had a note flagged, and then f
   width: Narrow,
 ) {
   set_time_limit(300s)
-  for drawn in [tuned.draw(seed), tuned.thick(seed)] { expect_tune_only_helps(drawn, width) }
+  for drawn in [random_tunes.draw(seed), random_tunes.thick(seed)] {
+    expect_tune_only_helps(drawn, width)
+  }
 }
 
-fn expect_tune_only_helps(drawn: Tuned, width: Width) {
+fn expect_tune_only_helps(drawn: PieceWithTune, width: Width) {
   piece = arrangement.read(drawn.text())
   plan = make(piece, width)
   usual = make(arrangement.read(drawn.text_without_tune()), width)
@@ -243,10 +254,12 @@ test "no more tune notes are flagged than with the unmarked accompaniment taken 
   width: Narrow,
 ) {
   set_time_limit(300s)
-  for drawn in [tuned.draw(seed), tuned.thick(seed)] { expect_tune_kept(drawn, width) }
+  for drawn in [random_tunes.draw(seed), random_tunes.thick(seed)] {
+    expect_tune_kept(drawn, width)
+  }
 }
 
-fn expect_tune_kept(drawn: Tuned, width: Width) {
+fn expect_tune_kept(drawn: PieceWithTune, width: Width) {
   (marked, tune) = lost(drawn.text(), width)
   (marked_alone, tune_alone) =
     lost(drawn.text_with(note => note.is_tune or note.written.marking is not none), width)
@@ -256,10 +269,12 @@ fn expect_tune_kept(drawn: Tuned, width: Width) {
 // With the unmarked notes taken out, the setting makes other notes the tune.
 test "no marked note gives way to the tune" (seed: u64, width: Narrow) {
   set_time_limit(300s)
-  for drawn in [tuned.draw(seed), tuned.thick(seed)] { expect_marked_kept(drawn, width) }
+  for drawn in [random_tunes.draw(seed), random_tunes.thick(seed)] {
+    expect_marked_kept(drawn, width)
+  }
 }
 
-fn expect_marked_kept(drawn: Tuned, width: Width) {
+fn expect_marked_kept(drawn: PieceWithTune, width: Width) {
   expect lost(drawn.text(), width).0
     <= lost(drawn.text_with(note => note.written.marking is not none), width).0
 }
@@ -269,10 +284,12 @@ test "leaving out the unmarked accompaniment wouldn't free a limb for a flagged 
   width: Narrow,
 ) {
   set_time_limit(300s)
-  for drawn in [tuned.draw(seed), tuned.thick(seed)] { expect_no_room_for_tune(drawn, width) }
+  for drawn in [random_tunes.draw(seed), random_tunes.thick(seed)] {
+    expect_no_room_for_tune(drawn, width)
+  }
 }
 
-fn expect_no_room_for_tune(drawn: Tuned, width: Width) {
+fn expect_no_room_for_tune(drawn: PieceWithTune, width: Width) {
   piece = arrangement.read(drawn.text())
   plan = make(piece, width)
   prices = old_module.prices_for(piece)
@@ -319,7 +336,11 @@ test "sparing a limb costs no note, and no more effort than a playable old split
   width: Narrow,
 ) {
   set_time_limit(300s)
-  for text in [tuned.draw(seed).text(), tuned.thick(seed).text(), samples.flowing_text(seed, 30)] {
+  for text in [
+    random_tunes.draw(seed).text(),
+    random_tunes.thick(seed).text(),
+    passages.flowing_text(seed, 30),
+  ] {
     expect_sparing_costs_nothing(arrangement.read(text), spared, width)
   }
 }
@@ -347,14 +368,14 @@ test "no assignment of a short phrase that keeps the rules spares a limb better"
   spared: Limb,
 ) {
   set_time_limit(300s)
-  expect_best_sparing(arrangement.read(samples.flowing_text(seed, chords: 3)), spared)
-  expect_best_sparing(arrangement.read(tuned.thick(seed, most_notes: 5).text()), spared)
+  expect_best_sparing(arrangement.read(passages.flowing_text(seed, chords: 3)), spared)
+  expect_best_sparing(arrangement.read(random_tunes.thick(seed, most_notes: 5).text()), spared)
 }
 
-fn sore_pieces(seed: u64, spared: Limb) -> List<Tuned> {
+fn sore_pieces(seed: u64, spared: Limb) -> List<PieceWithTune> {
   [
-    tuned.draw(seed, most_notes: 25).sparing(spared),
-    tuned.thick(seed, most_notes: 25).sparing(spared),
+    random_tunes.draw(seed, most_notes: 25).sparing(spared),
+    random_tunes.thick(seed, most_notes: 25).sparing(spared),
   ]
 }
 
@@ -398,7 +419,7 @@ test "a spared limb's partners don't go too far, too fast or too far across" (
   width: Narrow,
 ) {
   set_time_limit(120s)
-  drawn = varied.draw(seed)
+  drawn = random_settings.draw(seed)
   piece = arrangement.read("spare {spared.label}\n{drawn.text}")
   expect_possible(make(piece, width), drawn.hands, drawn.feet)
 }
@@ -479,7 +500,7 @@ fn expect_fewest_flagged(text: Str, width: Width) {
 
 test "no assignment of sixteen notes for slow limbs does better in the four counts" (seed: u64) {
   set_time_limit(300s)
-  expect_fewest_flagged(samples.leading_text(seed, notes: 16), search.usual_width)
+  expect_fewest_flagged(passages.leading_text(seed, notes: 16), search.usual_width)
 }
 
 test "however narrow the search, no assignment of sixteen notes does better in the four counts" (
@@ -488,7 +509,7 @@ test "however narrow the search, no assignment of sixteen notes does better in t
   width: Narrow,
 ) {
   set_time_limit(300s)
-  for drawn in [tuned.draw(seed, most_notes: 16), tuned.thick(seed, most_notes: 16)] {
+  for drawn in [random_tunes.draw(seed, most_notes: 16), random_tunes.thick(seed, most_notes: 16)] {
     expect_fewest_flagged(
       (if spared is some(limb) { drawn.sparing(limb) } else { drawn }).text(),
       width,
@@ -498,15 +519,15 @@ test "however narrow the search, no assignment of sixteen notes does better in t
 
 test "a longer line that leads to a chord loses no note, if all can be played" (seed: u64) {
   set_time_limit(300s)
-  piece = arrangement.read(samples.leading_text(seed, notes: 22))
+  piece = arrangement.read(passages.leading_text(seed, notes: 22))
   if unplayable(make(piece).chosen) > 0 { expect counts_below(piece, (0, 0, 1, 0)) == none }
 }
 
 fn ruled_piece(seed: u64, spared: Limb?) -> Arrangement {
   drawn = if seed % 2 == 0 {
-    tuned.draw(seed, most_notes: 20)
+    random_tunes.draw(seed, most_notes: 20)
   } else {
-    tuned.thick(seed, most_notes: 20)
+    random_tunes.thick(seed, most_notes: 20)
   }
 
   Arrangement { ..arrangement.read(drawn.text()), spared }
@@ -518,9 +539,10 @@ test "with any rules in her three prices, she gets an answer, and no limb is fre
   width: Narrow,
 ) {
   set_time_limit(300s)
-  with OldModule = edited.draw(seed, [:stroke, :move, :stance, :stance], may_outlast_rest: false) {
+  with OldModule =
+      added_rules.draw(seed, [:stroke, :move, :stance, :stance], may_outlast_rest: false) {
     expect_no_free_limb(ruled_piece(seed, spared), width)
-    expect_fewest_flagged(tuned.thick(seed, most_notes: 8).text(), width)
+    expect_fewest_flagged(random_tunes.thick(seed, most_notes: 8).text(), width)
   }
 }
 
@@ -531,13 +553,13 @@ test "with rules anywhere, she gets no answer, or one in her three prices that l
 ) {
   set_time_limit(300s)
   piece = ruled_piece(seed, spared)
-  hers = edited.draw(seed, Place.all, may_outlast_rest: true)
+  hers = added_rules.draw(seed, Place.all, may_outlast_rest: true)
   plan = with OldModule = hers {
     make(piece, width) catch Contradiction(_) { return }
   }
 
   with OldModule = hers { expect_none_free_in(piece, plan) }
-  with OldModule = Edited { rules: hers.rules.filter(rule => rule.place != :whole) } {
+  with OldModule = ModuleWithRules { rules: hers.rules.filter(rule => rule.place != :whole) } {
     limbs = plan.chosen.map(stroke => stroke?.limb)
     expect priced(old_module.prices_for(piece), piece.tower, piece.notes, limbs) == plan.chosen
   }

@@ -1,6 +1,6 @@
 import random
-import ./tuned
-import ./varied { Pace, key_line }
+import ./testing/random_settings { Pace, key_line }
+import ./testing/random_tunes
 
 fn report(source: Str) -> Text {
   piece = arrangement.read(source)
@@ -94,7 +94,7 @@ fn printed_effort(row: [Text]) -> Int {
 }
 
 test "every note is printed once, with a limb that may have it or as unplayable" (seed: u64) {
-  drawn = varied.draw(seed)
+  drawn = random_settings.draw(seed)
   parts = printed_words(drawn.text)
   rows = parts[0][1..]
   expect rows.size == drawn.notes.size
@@ -116,7 +116,7 @@ test "every note is printed once, with a limb that may have it or as unplayable"
 test "the bars that are listed are just those that the printed notes make too demanding" (
   seed: u64,
 ) {
-  drawn = varied.draw(seed)
+  drawn = random_settings.draw(seed)
   parts = printed_words(drawn.text)
   var expected = List<Text>()
   for bar, Pace { tempo, meter } in drawn.paces {
@@ -147,7 +147,7 @@ test "two ways of writing the same bells, with the same pedals among them, get o
   seed: u64,
 ) {
   set_time_limit(120s)
-  drawn = varied.draw(seed, most_notes: 20)
+  drawn = random_settings.draw(seed, most_notes: 20)
   var rng = random.new(seed)
   bells = key_line(edit rng, "bells", drawn.bells)
   pedals = drawn.pedals.filter(pitch => drawn.bells.has(pitch))
@@ -192,7 +192,7 @@ test "the tune and the flagged doubles are named first in the remarks, and count
 
 test "what's printed about the tune and the doubles agrees with the notes" (seed: u64) {
   set_time_limit(120s)
-  for drawn in [tuned.draw(seed), tuned.thick(seed)] {
+  for drawn in [random_tunes.draw(seed), random_tunes.thick(seed)] {
     parts = printed_words(drawn.text())
     var old_missed = 0, missed = Map<Int, Int>()
     for index, note in drawn.notes {
@@ -228,7 +228,7 @@ test "the scores' last column counts the notes that the spared limb plays" {
 
 test "what's printed about the spared limb agrees with the notes" (seed: u64, spared: Limb) {
   set_time_limit(120s)
-  parts = printed_words(tuned.draw(seed, most_notes: 20).sparing(spared).text())
+  parts = printed_words(random_tunes.draw(seed, most_notes: 20).sparing(spared).text())
   (rows, totals) = (parts[0][1..], parts[1])
   expect totals[0].last_items(2).join(" ") == "by {spared.label}"
   expect totals[1].last() == "{rows.count(row => row[5] == spared.label)}"

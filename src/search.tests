@@ -1,10 +1,11 @@
 import ./arrangement { Arrangement }
 import ./assignment
-import ./edited { Edited, Rule }
 import ./old_module { OldModule }
-import ./samples { Sample }
-import ./tuned
-import ./varied
+import ./testing/added_rules { ModuleWithRules, Rule }
+import ./testing/close_notes { Sample }
+import ./testing/passages
+import ./testing/random_settings
+import ./testing/random_tunes
 
 fn searched(piece: Arrangement, width: Width = usual_width) -> List<Limb?> {
   prices = old_module.prices_for(piece)
@@ -76,18 +77,18 @@ fn expect_best_of_all(piece: Arrangement) {
 
 test "no assignment of a short phrase is better than the search's" (drawn: [Sample; 5]) {
   set_time_limit(300s)
-  expect_best_of_all(samples.piece_of(drawn))
+  expect_best_of_all(close_notes.piece_of(drawn))
 }
 
 test "no assignment of a short, varied piece is better than the search's" (seed: u64) {
   set_time_limit(300s)
-  expect_best_of_all(varied.piece(seed, most_notes: 4))
+  expect_best_of_all(random_settings.piece(seed, most_notes: 4))
 }
 
 test "no assignment of a short piece with a tune is better than the search's" (seed: u64) {
   set_time_limit(300s)
-  expect_best_of_all(arrangement.read(tuned.draw(seed, most_notes: 4).text()))
-  expect_best_of_all(arrangement.read(tuned.thick(seed, most_notes: 5).text()))
+  expect_best_of_all(arrangement.read(random_tunes.draw(seed, most_notes: 4).text()))
+  expect_best_of_all(arrangement.read(random_tunes.thick(seed, most_notes: 5).text()))
 }
 
 fn expect_all_playable(piece: Arrangement) {
@@ -97,15 +98,15 @@ fn expect_all_playable(piece: Arrangement) {
 }
 
 test "her module can play every limb that the search gives" (drawn: List<Sample>) {
-  expect_all_playable(samples.piece_of(drawn))
+  expect_all_playable(close_notes.piece_of(drawn))
 }
 
 test "her module can play every limb that the search gives in a varied piece" (seed: u64) {
-  expect_all_playable(varied.piece(seed))
+  expect_all_playable(random_settings.piece(seed))
 }
 
 test "unmarked notes never cost a marked one its place" (drawn: List<Sample>) {
-  piece = samples.piece_of(drawn)
+  piece = close_notes.piece_of(drawn)
   prices = old_module.prices_for(piece)
   alone = Arrangement { ..piece, notes: piece.notes.filter(note => note.marking is not none) }
   expect score(piece, prices, searched(piece)).0 == score(alone, prices, searched(alone)).0
@@ -113,8 +114,8 @@ test "unmarked notes never cost a marked one its place" (drawn: List<Sample>) {
 
 test "even the narrowest search plays as many marked notes as are kept" (seed: u64) {
   set_time_limit(120s)
-  expect_kept_played(samples.crowded_piece(seed))
-  expect_kept_played(varied.piece(seed))
+  expect_kept_played(passages.crowded_piece(seed))
+  expect_kept_played(random_settings.piece(seed))
 }
 
 fn expect_kept_played(piece: Arrangement) {
@@ -144,7 +145,7 @@ test "a kept note may give way to a marked one that clashes with it, if that sav
 // The usual width can't promise that of every passage, so these are always the same ones.
 test "a short passage whose markings clash loses no more notes than it has to" {
   set_time_limit(300s)
-  piece = samples.clashing_piece(u64(each(0..100)))
+  piece = passages.clashing_piece(u64(each(0..100)))
   prices = old_module.prices_for(piece)
   (marked, _, missed, _, _, _) = score(piece, prices, searched(piece))
   (best_marked, _, best_missed, _, _, _) = score(piece, prices, searched(piece, width: 65_536))
@@ -197,7 +198,7 @@ test "even the narrowest search does as well for the markings and the tune as wh
   seed: u64,
 ) {
   set_time_limit(120s)
-  for drawn in [tuned.draw(seed), tuned.thick(seed)] {
+  for drawn in [random_tunes.draw(seed), random_tunes.thick(seed)] {
     piece = arrangement.read(drawn.text())
     prices = old_module.prices_for(piece)
     var searcher = Searcher(prices, piece, width: 1), kept = Map<Size, Limb>()
@@ -223,14 +224,14 @@ test "no assignment of a short piece spares a limb better than the search's" (
   spared: Limb,
 ) {
   set_time_limit(300s)
-  for drawn in [tuned.draw(seed, most_notes: 4), tuned.thick(seed, most_notes: 4)] {
+  for drawn in [random_tunes.draw(seed, most_notes: 4), random_tunes.thick(seed, most_notes: 4)] {
     expect_best_of_all(Arrangement { ..arrangement.read(drawn.text()), spared })
   }
 }
 
 test "even the narrowest search does as well as its guide" (seed: u64, spared: Limb) {
   set_time_limit(120s)
-  for drawn in [tuned.draw(seed), tuned.thick(seed)] {
+  for drawn in [random_tunes.draw(seed), random_tunes.thick(seed)] {
     piece = arrangement.read(drawn.text())
     sore = Arrangement { ..piece, spared }
     prices = old_module.prices_for(piece)
@@ -340,14 +341,14 @@ test "no assignment of a short phrase spares a limb more within a budget" (
   spared: Limb,
 ) {
   set_time_limit(300s)
-  expect_best_for_each_budget(samples.flowing_text(seed, chords: 8), spared)
-  expect_best_for_each_budget(varied.draw(seed, most_notes: 5).text, spared)
+  expect_best_for_each_budget(passages.flowing_text(seed, chords: 8), spared)
+  expect_best_for_each_budget(random_settings.draw(seed, most_notes: 5).text, spared)
 }
 
 // The search can't promise this of every long phrase, so these are always the same ones.
 test "a budget is spent where it spares the most, in a long phrase" {
   set_time_limit(300s)
-  expect_best_for_each_budget(samples.flowing_text(u64(each(0..2)), chords: 80), each(Limb.all))
+  expect_best_for_each_budget(passages.flowing_text(u64(each(0..2)), chords: 80), each(Limb.all))
 }
 
 test "a budget is spent in full where every bar is as good a bargain" {
@@ -359,7 +360,7 @@ test "a budget is spent in full where every bar is as good a bargain" {
 // The limbs that are filled in if the right fist can't strike C7 while the left is on C5.
 fn filled_under_rule(text: Str, given: [Limb?]) -> Text {
   rule = Rule { place: :stance, limbs: [:right_hand], low: 96, high: 96, earlier: [72] }
-  with OldModule = Edited { rules: [rule] } {
+  with OldModule = ModuleWithRules { rules: [rule] } {
     piece = arrangement.read(text)
     prices = old_module.prices_for(piece)
     var searcher = Searcher(prices, piece)

@@ -1,12 +1,12 @@
 // Rules that she adds to her module, and a module that fails or contradicts itself.
 import glue
 import server/scenarios { run_command }
-import ../edited { Edited, Rule }
 import ../main { refusal, rows, with_tool }
 import ../music { Limb }
 import ../old_module { Body, OldModule, Pair, Prices }
+import ../testing/added_rules { ModuleWithRules, Rule }
 
-fn with_rule(rule: Rule) -> Edited { Edited { rules: [rule] } }
+fn with_rule(rule: Rule) -> ModuleWithRules { ModuleWithRules { rules: [rule] } }
 
 test "a limb never gets a bell for which her module says that it can't strike"
     with scenarios,

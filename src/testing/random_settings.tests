@@ -1,9 +1,11 @@
-// Generated arrangements in which everything varies: the tower, her measurements, the pitches, and
-// the tempo and meter from bar to bar. What was drawn is kept beside the text, so that a test can
-// judge an answer without the program's own reading of it.
+// Pieces for a rule that has to hold whatever the settings. The tower, her measurements and the
+// pitches all vary, as do the tempo and meter from bar to bar. There's no tune.
+//
+// What was drawn is kept beside the text, so that a test can judge an answer without the program's
+// own reading of it.
 import random { Rng }
-import ./arrangement { Arrangement }
-import ./music { Limb }
+import ../arrangement { Arrangement }
+import ../music { Limb }
 
 pub data Measures { reach: Int, speed: Int, stroke: Int }
 pub data Pace { tempo: Int, meter: Int }

@@ -1,7 +1,7 @@
-// Her module, with rules that she has added to it.
+// Stands in for her module, in a test of what happens when she adds rules to it.
 import random
-import ./music { Limb, Pitch }
-import ./old_module { Attempt, Effort, Link, OldModule, Prices }
+import ../music { Limb, Pitch }
+import ../old_module { Attempt, Effort, Link, OldModule, Prices }
 
 // One of her three prices, or the place where the module adds them up.
 pub type Place = stroke | move | stance | whole
@@ -18,10 +18,10 @@ pub data Rule {
   outlasts_rest: Bool = false,
 }
 
-pub data Edited { rules: List<Rule> }
+pub data ModuleWithRules { rules: List<Rule> }
 
 // A few rules in those places. They needn't make any sense for a body.
-pub fn draw(seed: u64, places: [Place], may_outlast_rest: Bool) -> Edited {
+pub fn draw(seed: u64, places: [Place], may_outlast_rest: Bool) -> ModuleWithRules {
   var rng = random.new(seed +% 1), rules = List<Rule>()
   for _ in 0..=rng.below(4) {
     low = 30 + rng.below(50)
@@ -36,10 +36,10 @@ pub fn draw(seed: u64, places: [Place], may_outlast_rest: Bool) -> Edited {
     })
   }
 
-  Edited { rules }
+  ModuleWithRules { rules }
 }
 
-fn Edited.ruled(
+fn ModuleWithRules.ruled(
   self,
   place: Place,
   limb: Limb,
@@ -60,11 +60,11 @@ fn Edited.ruled(
   price
 }
 
-fn Edited.stroke_price(self, prices: Prices, limb: Limb, pitch: Pitch) -> Effort? {
+fn ModuleWithRules.stroke_price(self, prices: Prices, limb: Limb, pitch: Pitch) -> Effort? {
   @ruled(:stroke, limb, pitch, prices.strike(limb, pitch), _ => true)
 }
 
-fn Edited.link_prices(
+fn ModuleWithRules.link_prices(
   self,
   prices: Prices,
   limb: Limb,
@@ -85,7 +85,12 @@ fn Rule.follows(self, pitch: Pitch, is_rested: Bool) -> Bool {
 }
 
 // As her module's `_effort` does.
-fn Edited.whole_price(self, prices: Prices, latest: [Attempt?; 4], attempt: Attempt) -> Effort? {
+fn ModuleWithRules.whole_price(
+  self,
+  prices: Prices,
+  latest: [Attempt?; 4],
+  attempt: Attempt,
+) -> Effort? {
   (limb, pitch) = (try attempt.limb, attempt.pitch)
   var sum = try @stroke_price(prices, limb, pitch)
   if latest[Int(limb)] is some(own) {
@@ -99,7 +104,7 @@ fn Edited.whole_price(self, prices: Prices, latest: [Attempt?; 4], attempt: Atte
   @ruled(:whole, limb, pitch, sum, _ => true)
 }
 
-pub Edited is OldModule {
+pub ModuleWithRules is OldModule {
   forward open, body, split, rest_ms
 
   fn strike(self, prices: Prices, limb: Limb, pitch: Pitch) -> Effort? {

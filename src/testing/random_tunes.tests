@@ -1,31 +1,31 @@
-// Generated arrangements that name a tune. Each note's role is worked out here from the rules'
-// words, so that a test can judge an answer without the program's own reading of it.
+// Pieces for a rule about the tune or the doubles. Each note's role is worked out here from the
+// rules' words, so that a test can judge an answer without the program's own reading of it.
 import random { Rng }
-import ./music { Limb }
-import ./varied { Written }
+import ../music { Limb }
+import ./random_settings { Written }
 
 pub data Voiced { written: Written, has_star: Bool, is_tune: Bool, is_double: Bool }
 
-pub data Tuned {
+pub data PieceWithTune {
   settings: Text,  // all but those for the tune
   tunes: Text,
   notes: List<Voiced>,  // in order of time, and then of pitch
 }
 
-pub fn Tuned.text(self) -> Text { @text_with(_ => true) }
+pub fn PieceWithTune.text(self) -> Text { @text_with(_ => true) }
 
 // The piece with just some of its notes.
-pub fn Tuned.text_with(self, keep: fn(Voiced) -> Bool) -> Text {
+pub fn PieceWithTune.text_with(self, keep: fn(Voiced) -> Bool) -> Text {
   lines = @notes.filter(keep).map(note => line(note.written, note.has_star))
   "{@settings}\n{@tunes}\n{lines.join("\n")}"
 }
 
-pub fn Tuned.text_without_tune(self) -> Text {
+pub fn PieceWithTune.text_without_tune(self) -> Text {
   "{@settings}\n{@notes.map(note => line(note.written, false)).join("\n")}"
 }
 
-pub fn Tuned.sparing(self, limb: Limb) -> Tuned {
-  Tuned { ..self, settings: "{@settings}\nspare {limb.label}" }
+pub fn PieceWithTune.sparing(self, limb: Limb) -> PieceWithTune {
+  PieceWithTune { ..self, settings: "{@settings}\nspare {limb.label}" }
 }
 
 fn line(note: Written, has_star: Bool) -> Text {
@@ -33,16 +33,16 @@ fn line(note: Written, has_star: Bool) -> Text {
   "{note.bar} {note.beat} {note.name}{if has_star { "*" } else { "" }}{marking}"
 }
 
-// A varied piece, with a tune.
-pub fn draw(seed: u64, most_notes: Int = 40) -> Tuned {
-  drawn = varied.draw(seed, most_notes)
+// A piece with random settings, and a tune.
+pub fn draw(seed: u64, most_notes: Int = 40) -> PieceWithTune {
+  drawn = random_settings.draw(seed, most_notes)
   var rng = random.new(~seed)
   settings = drawn.text.lines().filter(it => not it[0].is_digit()).join("\n")
   with_tune(edit rng, settings, drawn.bells, drawn.notes)
 }
 
 // Quick chords at the usual tower, with many octaves in them.
-pub fn thick(seed: u64, most_notes: Int = 40) -> Tuned {
+pub fn thick(seed: u64, most_notes: Int = 40) -> PieceWithTune {
   var rng = random.new(seed), notes = List<Written>(), sixteenth = 0
   marked_percent = [0, 0, 15, 50][rng.below(4)]
   while notes.size < most_notes {
@@ -51,7 +51,13 @@ pub fn thick(seed: u64, most_notes: Int = 40) -> Tuned {
     for pitch in 48..=100 {
       if pitch % 12 is not 0 | 4 | 7 or rng.below(4) > 0 or notes.size == most_notes { continue }
       marking = Limb.all.get(if rng.below(100) < marked_percent { rng.below(4) } else { 4 })
-      notes.push(Written { bar, beat, name: varied.name_of(edit rng, pitch), pitch, marking })
+      notes.push(Written {
+        bar,
+        beat,
+        name: random_settings.name_of(edit rng, pitch),
+        pitch,
+        marking,
+      })
     }
   }
 
@@ -59,7 +65,7 @@ pub fn thick(seed: u64, most_notes: Int = 40) -> Tuned {
   with_tune(edit rng, "tempo {60 + rng.below(180)}", bells, notes)
 }
 
-fn with_tune(edit rng: Rng, settings: Str, bells: Set<Int>, written: [Written]) -> Tuned {
+fn with_tune(edit rng: Rng, settings: Str, bells: Set<Int>, written: [Written]) -> PieceWithTune {
   var tunes = "", notes = List<Voiced>(), part = "none", low = 12, high = 127
   starred_percent = [0, 0, 10, 40][rng.below(4)]
   for bar in written.chunks_by(note => note.bar) {
@@ -104,5 +110,5 @@ fn with_tune(edit rng: Rng, settings: Str, bells: Set<Int>, written: [Written]) 
     }
   }
 
-  Tuned { settings, tunes, notes }
+  PieceWithTune { settings, tunes, notes }
 }

@@ -1,52 +1,15 @@
-// Generated arrangements, with few enough pitches and gaps that the notes get in each other's way.
+// Kinds of passage that each make one part of the search work hard. Use one to aim a test at that
+// part: `crowded` and `clashing` for markings, `flowing` for sparing, and `leading` for foresight.
 import random
-import ./arrangement { Arrangement }
-import ./music { Limb }
-
-pub table Bell | written: Str {
-  lowest       | "C3"
-  missing      | "C#3"
-  low          | "E3"
-  middle       | "C4"
-  top_pedal    | "G4"
-  no_pedal     | "A4"
-  high         | "E5"
-  highest      | "C7"
-}
-
-pub table Gap | ms: Int {
-  together    | 0
-  flam        | 30
-  quick       | 150
-  brisk       | 300
-  easy        | 600
-  almost_rest | 1038
-  rest        | 1039
-}
-
-pub data Sample { gap: Gap, bell: Bell, marking: Limb?, is_plain: Bool }
-
-pub fn text_of(samples: [Sample]) -> Text {
-  var text = "", ms = 0, struck = Set<(Int, Bell)>()
-  for sample in samples {
-    ms += sample.gap.ms
-    if struck.has((ms, sample.bell)) { continue }
-    struck.add((ms, sample.bell))
-    text.add("{ms / 4000 + 1} {ms / 1000 % 4 + 1}.{(ms % 1000).zero_pad(3)} {sample.bell.written}")
-    if not sample.is_plain and sample.marking is some(limb) { text.add(":{limb.label}") }
-    text.add("\n")
-  }
-
-  text
-}
-
-pub fn piece_of(samples: [Sample]) -> Arrangement { arrangement.read(text_of(samples)) }
+import ../arrangement { Arrangement }
+import ../music { Limb }
+import ./close_notes { Bell, Gap, Sample }
 
 // A thick, fast passage, in which half of the notes are marked.
 pub fn crowded_piece(seed: u64) -> Arrangement {
   var rng = random.new(seed)
   gaps = [Gap.together, Gap.flam, Gap.flam, Gap.quick, Gap.quick, Gap.brisk]
-  piece_of(List.filled_by(60, _ => Sample {
+  close_notes.piece_of(List.filled_by(60, _ => Sample {
     gap: gaps[rng.below(gaps.size)],
     bell: Bell.all[rng.below(Bell.all.size)],
     marking: Limb.all[rng.below(Limb.all.size)],
