@@ -3,6 +3,7 @@ import ./testing/close_notes { Sample }
 import ./testing/passages
 import ./testing/random_settings { Measures }
 import ./testing/random_tunes { PieceWithTune }
+import ./testing/ranking { Counts, Rank, count_unplayable, rank }
 
 fn labels(strokes: [Stroke?]) -> Text { strokes.map(each => each?.limb.label else "-").join(" ") }
 
@@ -74,19 +75,15 @@ test "each phrase keeps the old split, unless it gets something strictly better"
     plan = make(piece, width)
     for phrase in phrases(piece) {
       expect phrase.all(i => plan.chosen[i] == plan.split[i])
-        or score(plan.notes, plan.chosen, phrase) < score(plan.notes, plan.split, phrase)
+        or rank_of_phrase(phrase, plan.notes, plan.chosen)
+          < rank_of_phrase(phrase, plan.notes, plan.split)
     }
   }
 }
 
-// Of the notes at those indexes: the flagged ones that are marked, that are in the tune, all of
-// them, those that aren't doubles, and the effort.
-fn score(notes: [Note], strokes: [Stroke?], indexes: [Int]) -> (Int, Int, Int, Int, Int) {
-  missed = indexes.filter(i => strokes[i] is none)
-  points = indexes.sum(i => Int(strokes[i]?.effort else 0))
-  marked = missed.count(i => notes[i].marking is not none)
-  tune = missed.count(i => notes[i].role == :tune)
-  (marked, tune, missed.size, missed.count(i => notes[i].role != :double), points)
+// `phrase` has the indexes of its notes.
+fn rank_of_phrase(phrase: [Int], notes: [Note], strokes: [Stroke?], spared: Limb? = none) -> Rank {
+  rank(phrase.map(i => notes[i]), phrase.map(i => strokes[i]), spared)
 }
 
 // This goes by her body and the keyboard, and asks her module nothing.
@@ -181,28 +178,25 @@ fn expect_no_room_for_marked(piece: Arrangement, width: Width) {
     })
 
     strokes = priced(prices, piece.tower, piece.notes, limbs)
-    expect unplayable(strokes) > limbs.count(limb => limb is none)
+    expect count_unplayable(strokes) > limbs.count(limb => limb is none)
   }
 }
 
-// Her module is asked about each limb for each flagged note, with all the other limbs as they are.
 test "no limb is free for a note that's flagged" (seed: u64, width: Narrow) {
   set_time_limit(300s)
-  for piece in hard_pieces(seed) { expect_no_free_limb(piece, width) }
+  for piece in hard_pieces(seed) { expect_no_free_limb(piece, make(piece, width)) }
 }
 
-fn expect_no_free_limb(piece: Arrangement, width: Width) {
-  expect_none_free_in(piece, make(piece, width))
-}
-
-fn expect_none_free_in(piece: Arrangement, plan: Plan) {
+// Her module is asked about each limb for each flagged note, with all the other limbs as they are.
+fn expect_no_free_limb(piece: Arrangement, plan: Plan) {
   prices = old_module.prices_for(piece)
   for index, stroke in plan.chosen {
     if stroke is not none { continue }
     for limb in Limb.all {
       var limbs = plan.chosen.map(each => each?.limb)
       limbs[index] = limb
-      expect unplayable(priced(prices, piece.tower, piece.notes, limbs)) >= unplayable(plan.chosen)
+      expect count_unplayable(priced(prices, piece.tower, piece.notes, limbs))
+        >= count_unplayable(plan.chosen)
     }
   }
 }
@@ -237,16 +231,14 @@ fn expect_tune_only_helps(drawn: PieceWithTune, width: Width) {
   for phrase in phrases(piece) {
     if phrase.all(i => plan.chosen[i] == usual.chosen[i]) { continue }
     expect phrase.any(i => usual.chosen[i] is none) and phrase.any(i => drawn.notes[i].is_tune)
-    expect sparing_score(plan.notes, plan.chosen, phrase, piece.spared)
-      < sparing_score(plan.notes, usual.chosen, phrase, piece.spared)
+    expect rank_of_phrase(phrase, plan.notes, plan.chosen, piece.spared)
+      < rank_of_phrase(phrase, plan.notes, usual.chosen, piece.spared)
   }
 }
 
-// How many marked notes are flagged, and how many tune notes.
-fn lost(text: Str, width: Width) -> (Int, Int) {
+fn unplayable_counts(text: Str, width: Width) -> Counts {
   plan = make(arrangement.read(text), width)
-  (marked, tune, _, _, _) = score(plan.notes, plan.chosen, List.filled_by(plan.notes.size, i => i))
-  (marked, tune)
+  rank(plan.notes, plan.chosen).unplayable
 }
 
 test "no more tune notes are flagged than with the unmarked accompaniment taken out" (
@@ -260,10 +252,9 @@ test "no more tune notes are flagged than with the unmarked accompaniment taken 
 }
 
 fn expect_tune_kept(drawn: PieceWithTune, width: Width) {
-  (marked, tune) = lost(drawn.text(), width)
-  (marked_alone, tune_alone) =
-    lost(drawn.text_with(note => note.is_tune or note.written.marking is not none), width)
-  expect tune <= tune_alone or marked < marked_alone
+  essentials = drawn.text_with(note => note.is_tune or note.written.marking is not none)
+  (whole, alone) = (unplayable_counts(drawn.text(), width), unplayable_counts(essentials, width))
+  expect whole.tune <= alone.tune or whole.marked < alone.marked
 }
 
 // With the unmarked notes taken out, the setting makes other notes the tune.
@@ -275,8 +266,8 @@ test "no marked note gives way to the tune" (seed: u64, width: Narrow) {
 }
 
 fn expect_marked_kept(drawn: PieceWithTune, width: Width) {
-  expect lost(drawn.text(), width).0
-    <= lost(drawn.text_with(note => note.written.marking is not none), width).0
+  marked = drawn.text_with(note => note.written.marking is not none)
+  expect unplayable_counts(drawn.text(), width).marked <= unplayable_counts(marked, width).marked
 }
 
 test "leaving out the unmarked accompaniment wouldn't free a limb for a flagged tune note" (
@@ -303,29 +294,22 @@ fn expect_no_room_for_tune(drawn: PieceWithTune, width: Width) {
     for limb in Limb.all {
       var tried = copy limbs
       tried[index] = limb
-      expect unplayable(priced(prices, piece.tower, piece.notes, tried))
+      expect count_unplayable(priced(prices, piece.tower, piece.notes, tried))
         >= limbs.count(it => it is none)
     }
   }
-}
-
-// The four counts, the notes that the limb plays, and the effort.
-fn sparing_score(notes: [Note], strokes: [Stroke?], indexes: [Int], spared: Limb?) -> List<Int> {
-  (marked, tune, missed, undoubled, points) = score(notes, strokes, indexes)
-  played = indexes.count(i => strokes[i] is not none and strokes[i]?.limb == spared)
-  [marked, tune, missed, undoubled, played, points]
 }
 
 fn expect_sparing_costs_nothing(piece: Arrangement, spared: Limb, width: Width) {
   (usual, plan) = (make(piece, width), make(Arrangement { ..piece, spared }, width))
   expect plan.split == usual.split and plan.split_limbs == usual.split_limbs
   for phrase in phrases(piece) {
-    sore = sparing_score(plan.notes, plan.chosen, phrase, spared)
-    split = sparing_score(plan.notes, plan.split, phrase, spared)
-    expect sore <= sparing_score(plan.notes, usual.chosen, phrase, spared)
+    sore = rank_of_phrase(phrase, plan.notes, plan.chosen, spared)
+    split = rank_of_phrase(phrase, plan.notes, plan.split, spared)
+    expect sore <= rank_of_phrase(phrase, plan.notes, usual.chosen, spared)
     expect sore < split or phrase.all(i => plan.chosen[i] == plan.split[i])
     if phrase.all(i => plan.split[i] is not none) {
-      expect phrase.all(i => plan.chosen[i] is not none) and sore[5] <= split[5]
+      expect phrase.all(i => plan.chosen[i] is not none) and sore.effort <= split.effort
     }
   }
 }
@@ -350,16 +334,16 @@ fn expect_best_sparing(piece: Arrangement, spared: Limb) {
   [phrase] = phrases(piece) else return
   plan = make(Arrangement { ..piece, spared })
   prices = old_module.prices_for(piece)
-  found = sparing_score(plan.notes, plan.chosen, phrase, spared)
+  (found, split) = (rank(plan.notes, plan.chosen, spared), rank(plan.notes, plan.split, spared))
   for code in 0..5.pow(phrase.size) {
     limbs = phrase.map(i => Limb.all.get(code / 5.pow(i) % 5))
     if phrase.any(i => limbs[i] is some(limb) and not piece.tower.allows(limb, piece.notes[i])) {
       continue
     }
 
-    other = priced(prices, piece.tower, piece.notes, limbs)
-    if unplayable(plan.split) == 0 and effort(other) > effort(plan.split) { continue }
-    expect found <= sparing_score(plan.notes, other, phrase, spared)
+    other = rank(plan.notes, priced(prices, piece.tower, piece.notes, limbs), spared)
+    if split.unplayable.all == 0 and other.effort > split.effort { continue }
+    expect found <= other
   }
 }
 
@@ -398,8 +382,9 @@ test "with a limb spared, no note is flagged that there's room for" (
 ) {
   set_time_limit(300s)
   for drawn in sore_pieces(seed, spared) {
-    expect_no_free_limb(arrangement.read(drawn.text()), width)
-    expect_no_room_for_marked(arrangement.read(drawn.text()), width)
+    piece = arrangement.read(drawn.text())
+    expect_no_free_limb(piece, make(piece, width))
+    expect_no_room_for_marked(piece, width)
     expect_no_room_for_tune(drawn, width)
   }
 }
@@ -431,24 +416,11 @@ test "a limb plays no more for being spared where that and the tune each save th
   between = List.filled_by(70, i => "{2 + i / 4} {1 + i % 4} C6")
   notes = "feet speed 1\n1 1 E4* C6* E6*\n{between.join("\n")}\n20 1 G4* C5* E5*"
   (piece, plain) = (arrangement.read(notes), arrangement.read(notes.replace("*", "")))
-  expect unplayable(make(plain, width: 2).chosen) > 0
-  expect unplayable(make(piece, width: 2).chosen) == 0
+  expect count_unplayable(make(plain, width: 2).chosen) > 0
+  expect count_unplayable(make(piece, width: 2).chosen) == 0
   expect_sparing_costs_nothing(piece, :right_foot, width: 2)
   expect make(Arrangement { ..piece, spared: :right_foot }, width: 2).chosen
     == make(Arrangement { ..plain, spared: :right_foot }, width: 2).chosen
-}
-
-// The flagged notes that are marked, that are in the tune, all of them, and those that aren't
-// doubles.
-type Counts = (Int, Int, Int, Int)
-
-fn and_flagging(counts: Counts, note: Note) -> Counts {
-  (
-    counts.0 + if note.marking is none { 0 } else { 1 },
-    counts.1 + if note.role == :tune { 1 } else { 0 },
-    counts.2 + 1,
-    counts.3 + if note.role == :double { 0 } else { 1 },
-  )
 }
 
 // The best counts of any assignment, if they're better than `bound`. It goes through them all, and
@@ -456,7 +428,7 @@ fn and_flagging(counts: Counts, note: Note) -> Counts {
 fn counts_below(piece: Arrangement, bound: Counts) -> Counts? {
   prices = old_module.prices_for(piece)
   var reached = Map<[Int; 4], Counts>()
-  reached[[-1; 4]] = (0, 0, 0, 0)
+  reached[[-1; 4]] = Counts {}
   for index, note in piece.notes {
     links = Limb.all.map(
       limb => piece.notes[..index].map(
@@ -470,7 +442,7 @@ fn counts_below(piece: Arrangement, bound: Counts) -> Counts? {
     var next = Map<[Int; 4], Counts>()
     for latest, counts in reached {
       if counts >= bound { continue }
-      next[latest] = and_flagging(counts, note)
+      next[latest] = counts.with_note(note)
       for limb in limbs {
         (own, other) = (Int(limb), Int(limb.partner))
         if links[own].get(latest[own]) is some(link) and link.move is none { continue }
@@ -489,13 +461,7 @@ fn counts_below(piece: Arrangement, bound: Counts) -> Counts? {
 }
 
 fn expect_fewest_flagged(text: Str, width: Width) {
-  piece = arrangement.read(text)
-  var counts: Counts = (0, 0, 0, 0)
-  for index, stroke in make(piece, width).chosen {
-    if stroke is none { counts = and_flagging(counts, piece.notes[index]) }
-  }
-
-  expect counts_below(piece, counts) == none
+  expect counts_below(arrangement.read(text), unplayable_counts(text, width)) == none
 }
 
 test "no assignment of sixteen notes for slow limbs does better in the four counts" (seed: u64) {
@@ -520,7 +486,9 @@ test "however narrow the search, no assignment of sixteen notes does better in t
 test "a longer line that leads to a chord loses no note, if all can be played" (seed: u64) {
   set_time_limit(300s)
   piece = arrangement.read(passages.leading_text(seed, notes: 22))
-  if unplayable(make(piece).chosen) > 0 { expect counts_below(piece, (0, 0, 1, 0)) == none }
+  if count_unplayable(make(piece).chosen) > 0 {
+    expect counts_below(piece, Counts { all: 1 }) == none
+  }
 }
 
 fn ruled_piece(seed: u64, spared: Limb?) -> Arrangement {
@@ -541,7 +509,8 @@ test "with any rules in her three prices, she gets an answer, and no limb is fre
   set_time_limit(300s)
   with OldModule =
       added_rules.draw(seed, [:stroke, :move, :stance, :stance], may_outlast_rest: false) {
-    expect_no_free_limb(ruled_piece(seed, spared), width)
+    piece = ruled_piece(seed, spared)
+    expect_no_free_limb(piece, make(piece, width))
     expect_fewest_flagged(random_tunes.thick(seed, most_notes: 8).text(), width)
   }
 }
@@ -558,7 +527,7 @@ test "with rules anywhere, she gets no answer, or one in her three prices that l
     make(piece, width) catch Contradiction(_) { return }
   }
 
-  with OldModule = hers { expect_none_free_in(piece, plan) }
+  with OldModule = hers { expect_no_free_limb(piece, plan) }
   with OldModule = ModuleWithRules { rules: hers.rules.filter(rule => rule.place != :whole) } {
     limbs = plan.chosen.map(stroke => stroke?.limb)
     expect priced(old_module.prices_for(piece), piece.tower, piece.notes, limbs) == plan.chosen

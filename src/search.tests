@@ -6,6 +6,7 @@ import ./testing/close_notes { Sample }
 import ./testing/passages
 import ./testing/random_settings
 import ./testing/random_tunes
+import ./testing/ranking { Rank }
 
 fn searched(piece: Arrangement, width: Width = usual_width) -> List<Limb?> {
   prices = old_module.prices_for(piece)
@@ -46,30 +47,19 @@ test "a marked note that can't be played anyway doesn't hold a limb" {
   expect labels("1 1 E6 C7\n1 1.2 A4:LH E6:LH") == "LH RH - LH"
 }
 
-// The unplayable notes that are marked, that are in the tune, all of them, those that aren't
-// doubles, the spared limb's notes, and the effort, as her module prices them.
-fn score(piece: Arrangement, prices: Prices, limbs: [Limb?]) -> (Int, Int, Int, Int, Int, Int) {
+// The rank of the limbs, as her module prices them.
+fn priced_rank(piece: Arrangement, prices: Prices, limbs: [Limb?]) -> Rank {
   strokes = assignment.priced(prices, piece.tower, piece.notes, limbs)
-  var marked = 0, tune = 0, doubles = 0
-  for index, note in piece.notes {
-    if strokes[index] is not none { continue }
-    if note.marking is not none { marked += 1 }
-    if note.role == :tune { tune += 1 }
-    if note.role == :double { doubles += 1 }
-  }
-
-  missed = assignment.unplayable(strokes)
-  spared = strokes.count(stroke => stroke is not none and stroke?.limb == piece.spared)
-  (marked, tune, missed, missed - doubles, spared, assignment.effort(strokes))
+  ranking.rank(piece.notes, strokes, piece.spared)
 }
 
 fn expect_best_of_all(piece: Arrangement) {
   prices = old_module.prices_for(piece)
-  found = score(piece, prices, searched(piece))
+  found = priced_rank(piece, prices, searched(piece))
   var best = found
   for code in 0..5.pow(piece.notes.size) {
     limbs = List.filled_by(piece.notes.size, i => Limb.all.get(code / 5.pow(i) % 5))
-    best = min(best, score(piece, prices, limbs))
+    best = min(best, priced_rank(piece, prices, limbs))
   }
 
   expect found == best
@@ -109,7 +99,8 @@ test "unmarked notes never cost a marked one its place" (drawn: List<Sample>) {
   piece = close_notes.piece_of(drawn)
   prices = old_module.prices_for(piece)
   alone = Arrangement { ..piece, notes: piece.notes.filter(note => note.marking is not none) }
-  expect score(piece, prices, searched(piece)).0 == score(alone, prices, searched(alone)).0
+  expect priced_rank(piece, prices, searched(piece)).unplayable.marked
+    == priced_rank(alone, prices, searched(alone)).unplayable.marked
 }
 
 test "even the narrowest search plays as many marked notes as are kept" (seed: u64) {
@@ -128,8 +119,8 @@ fn expect_kept_played(piece: Arrangement) {
 
   for width in 1..=3 {
     var searcher = Searcher(prices, piece, width)
-    expect score(piece, prices, searcher.limbs_for(piece.notes, kept)).0
-      <= score(piece, prices, markings).0
+    expect priced_rank(piece, prices, searcher.limbs_for(piece.notes, kept)).unplayable.marked
+      <= priced_rank(piece, prices, markings).unplayable.marked
   }
 }
 
@@ -147,9 +138,9 @@ test "a short passage whose markings clash loses no more notes than it has to" {
   set_time_limit(300s)
   piece = passages.clashing_piece(u64(each(0..100)))
   prices = old_module.prices_for(piece)
-  (marked, _, missed, _, _, _) = score(piece, prices, searched(piece))
-  (best_marked, _, best_missed, _, _, _) = score(piece, prices, searched(piece, width: 65_536))
-  expect (marked, missed) == (best_marked, best_missed)
+  found = priced_rank(piece, prices, searched(piece)).unplayable
+  best = priced_rank(piece, prices, searched(piece, width: 65_536)).unplayable
+  expect found.marked == best.marked and found.all == best.all
 }
 
 test "a note that was left out gets the easiest limb that's free before and after it" {
@@ -208,9 +199,9 @@ test "even the narrowest search does as well for the markings and the tune as wh
       if limb is some(it) { kept[index] = it }
     }
 
-    (marked, tune, _, _, _, _) = score(piece, prices, searcher.limbs_for(piece.notes, kept))
-    (kept_marked, kept_tune, _, _, _, _) = score(piece, prices, limbs)
-    expect (marked, tune) <= (kept_marked, kept_tune)
+    found = priced_rank(piece, prices, searcher.limbs_for(piece.notes, kept)).unplayable
+    just_kept = priced_rank(piece, prices, limbs).unplayable
+    expect (found.marked, found.tune) <= (just_kept.marked, just_kept.tune)
   }
 }
 
@@ -238,8 +229,8 @@ test "even the narrowest search does as well as its guide" (seed: u64, spared: L
     guide = searched(piece, width: 30)
     for width in 1..=3 {
       var searcher = Searcher(prices, piece, width)
-      expect score(sore, prices, searcher.limbs_for(piece.notes, spared: spared, guide: guide[..]))
-        <= score(sore, prices, guide)
+      found = searcher.limbs_for(piece.notes, spared: spared, guide: guide[..])
+      expect priced_rank(sore, prices, found) <= priced_rank(sore, prices, guide)
     }
   }
 }
@@ -253,8 +244,8 @@ test "a note that was left out only gets the spared limb if no other is free" {
 }
 
 fn route_of(piece: Arrangement, prices: Prices, limbs: [Limb?]) -> Route? {
-  (_, _, missed, _, by_spared, effort) = score(piece, prices, limbs)
-  if missed > 0 { none } else { Route { limbs, by_spared, effort } }
+  Rank { unplayable, by_spared, effort } = priced_rank(piece, prices, limbs)
+  if unplayable.all > 0 { none } else { Route { limbs, by_spared, effort } }
 }
 
 // The least effort of playing every note, for each count of notes that the spared limb may have. It
