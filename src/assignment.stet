@@ -19,7 +19,7 @@ pub spec fn keeps_rules(tower: Tower, note: Note, stroke: Stroke?) -> Bool {
 }
 
 // Her module was asked about just these notes, each with its limb if the limb may have it, and the
-// strokes are its answer. So a note is flagged only if its limb is ruled out or gets no price.
+// strokes are its answer. So a note is unplayable only if its limb is ruled out or gets no price.
 pub spec fn is_priced(tower: Tower, notes: [Note], limbs: [Limb?], strokes: [Stroke?]) -> Bool {
   limbs.size == notes.size
     and strokes.size == notes.size
@@ -75,7 +75,7 @@ pub fn unplayable(strokes: [Stroke?]) -> Int { strokes.count(each => each is non
 
 pub fn unplayable_in_tune(notes: [Note], strokes: [Stroke?]) -> Int {
   require strokes.size == notes.size
-  claim result == rules.tune_flagged(notes, strokes)
+  claim result == rules.unplayable_tune(notes, strokes)
   claim if rules.is_playable(strokes) { result == 0 }
 
   var count = 0

@@ -9,13 +9,13 @@ pub data Demand { bar: Bar, unplayable: Int, in_tune: Int, rate: Int }
 
 data Load { unplayable: Int = 0, in_tune: Int = 0, effort: Int = 0 }
 
-// How many of the bar's notes are flagged, among the first `end` of the piece.
-spec fn flagged_in(made: Plan, bar: Bar, end: Int) -> Int {
+// How many of the bar's notes are unplayable, among the first `end` of the piece.
+spec fn unplayable_in(made: Plan, bar: Bar, end: Int) -> Int {
   range_list(0, min(end, min(made.notes.size, made.chosen.size)))
     .count(i => made.notes[i].bar == bar and made.chosen[i] is none)
 }
 
-spec fn tune_flagged_in(made: Plan, bar: Bar, end: Int) -> Int {
+spec fn unplayable_tune_in(made: Plan, bar: Bar, end: Int) -> Int {
   range_list(0, min(end, min(made.notes.size, made.chosen.size)))
     .count(i => made.notes[i].bar == bar and made.notes[i].role == :tune and made.chosen[i] is none)
 }
@@ -32,12 +32,12 @@ spec fn is_over(piece: Arrangement, made: Plan, bar: Bar, points_a_second: Int) 
 }
 
 spec fn is_too_demanding(piece: Arrangement, made: Plan, bar: Bar) -> Bool {
-  flagged_in(made, bar, made.notes.size) > 0 or is_over(piece, made, bar, piece.limit)
+  unplayable_in(made, bar, made.notes.size) > 0 or is_over(piece, made, bar, piece.limit)
 }
 
 spec fn is_right(piece: Arrangement, made: Plan, demand: Demand) -> Bool {
-  demand.unplayable == flagged_in(made, demand.bar, made.notes.size)
-    and demand.in_tune == tune_flagged_in(made, demand.bar, made.notes.size)
+  demand.unplayable == unplayable_in(made, demand.bar, made.notes.size)
+    and demand.in_tune == unplayable_tune_in(made, demand.bar, made.notes.size)
     and is_over(piece, made, demand.bar, demand.rate - 1)
     and not is_over(piece, made, demand.bar, demand.rate)
 }
@@ -76,14 +76,14 @@ pub proof fn unplayable_note_is_listed(piece: Arrangement, made: Plan, index: Si
   require made.chosen.size == made.notes.size, index < made.notes.size, made.chosen[index] is none
   claim too_demanding(piece, made).any(it => it.bar == made.notes[index].bar)
 
-  prove flagged_in(made, made.notes[index].bar, made.notes.size) > 0
+  prove unplayable_in(made, made.notes[index].bar, made.notes.size) > 0
 }
 
 spec fn adds_up(bars: Map<Bar, Load>, made: Plan, end: Int) -> Bool {
   every bar: Bar {
     load = bars.get(bar) else Load {}
-    load.unplayable == flagged_in(made, bar, end)
-      and load.in_tune == tune_flagged_in(made, bar, end)
+    load.unplayable == unplayable_in(made, bar, end)
+      and load.in_tune == unplayable_tune_in(made, bar, end)
       and load.effort == effort_in(made, bar, end)
   }
 }

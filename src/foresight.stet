@@ -22,7 +22,7 @@ const furthest_back = 64
 // in which no limb's latest note is barred.
 data Ending { lost: Cost, barred: Earlier }
 
-// Returns a limb for each note, or none to leave it out, as `limbs_for` does.
+// Returns a limb for each note, or none where it's unplayable, as `limbs_for` does.
 pub fn Searcher.with_foresight(edit self, notes: [Note], spared: Limb?) -> List<Limb?> {
   options = @options(notes, kept: Map())
   var endings = @endings(notes, options)

@@ -5,7 +5,7 @@ import ./music { Limb, Pitch }
 
 pub type Effort = u32
 
-// A note that's given to a limb, or left out.
+// A note that's given to a limb, or to none.
 pub data Attempt { ms: Size, pitch: Pitch, limb: Limb? }
 
 // What a limb's latest note adds to the price of a later one: `move` if the same limb plays it, and
@@ -30,7 +30,7 @@ pub port OldModule {
   split(notes: [(Pitch, Limb?)]) readonly -> List<Limb> fails glue.LibraryError
     guarded claim if succeeds { result.size == notes.size }
 
-  // The price of each attempt, or none if it's left out or she can't get to it.
+  // The price of each attempt, or none if it has no limb or she can't get to it.
   Prices.efforts(self, attempts: [Attempt]) readonly -> List<Effort?> fails glue.LibraryError
     guarded claim if succeeds { result.size == attempts.size }
 

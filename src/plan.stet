@@ -9,9 +9,9 @@ import ./chords
 import ./music { Limb, Note, Tower }
 import ./old_module { OldModule, Prices }
 import ./rules {
-  all_keep_rules, beats, each_phrase_improves, flagged, improves, is_break, is_no_harder,
-  is_no_loss, is_phrase, is_playable, loses_at_most, loses_no_more, marked_flagged, tune_flagged,
-  undoubled_flagged,
+  all_keep_rules, beats, each_phrase_improves, unplayable_notes, improves, is_break, is_no_harder,
+  is_no_loss, is_phrase, is_playable, loses_at_most, loses_no_more, unplayable_marked,
+  unplayable_tune, unplayable_undoubled,
 }
 import ./search { Cost, Route, Searcher, Width }
 
@@ -34,24 +34,24 @@ spec fn has_old_split(plan: Plan, tower: Tower, notes: [Note]) -> Bool {
   }) and is_priced(tower, notes, plan.split_limbs.map(limb => some(limb)), plan.split)
 }
 
-// No marked note is flagged, or there's no unmarked one to blame. Or else the marked notes were
-// assigned by themselves, as a piece of their own would be, and that flagged at least as many.
-spec fn spares_marked(notes: [Note], chosen: [Stroke?], spared: Limb?) -> Bool {
-  marked_flagged(notes, chosen) == 0
+// No marked note is unplayable, or there's no unmarked one to blame. Or else the marked notes were
+// assigned by themselves, as a piece of their own would be, and at least as many were unplayable.
+spec fn puts_marked_first(notes: [Note], chosen: [Stroke?], spared: Limb?) -> Bool {
+  unplayable_marked(notes, chosen) == 0
     or notes.all(note => note.marking is not none)
     or any assign(notes: marked, spared: same) returned alone {
       same == spared
         and chords.differ_only_in_role(marked, notes.filter(note => note.marking is not none))
-        and marked_flagged(notes, chosen) <= flagged(alone.chosen)
+        and unplayable_marked(notes, chosen) <= unplayable_notes(alone.chosen)
     }
 }
 
-// No tune note is flagged, or there's no unmarked accompaniment to blame. Or else the other notes
-// were assigned by themselves, and that flagged more marked notes, or as many and no fewer of the
-// tune.
-spec fn spares_tune(notes: [Note], chosen: [Stroke?], spared: Limb?) -> Bool {
+// No tune note is unplayable, or there's no unmarked accompaniment to blame. Or else the other
+// notes were assigned by themselves, and then more marked notes were unplayable, or as many and no
+// fewer of the tune.
+spec fn puts_tune_first(notes: [Note], chosen: [Stroke?], spared: Limb?) -> Bool {
   kept = notes.filter(note => note.marking is not none or note.role == :tune)
-  tune_flagged(notes, chosen) == 0
+  unplayable_tune(notes, chosen) == 0
     or notes.all(note => note.marking is not none or note.role == :tune)
     or any assign(notes: fewer, spared: same) returned alone {
       same == spared
@@ -59,13 +59,13 @@ spec fn spares_tune(notes: [Note], chosen: [Stroke?], spared: Limb?) -> Bool {
         and loses_at_most(
           notes,
           chosen,
-          marked_flagged(kept, alone.chosen),
-          tune_flagged(kept, alone.chosen),
+          unplayable_marked(kept, alone.chosen),
+          unplayable_tune(kept, alone.chosen),
         )
     }
 }
 
-spec fn each_phrase_spares_essentials(
+spec fn each_phrase_puts_essentials_first(
   notes: [Note],
   rest_ms: Int,
   chosen: [Stroke?],
@@ -74,15 +74,15 @@ spec fn each_phrase_spares_essentials(
   every start in 0..chosen.size {
     every end in start + 1..=chosen.size {
       if is_phrase(notes, rest_ms, start, end) {
-        spares_marked(notes[start..end], chosen[start..end], spared)
-          and spares_tune(notes[start..end], chosen[start..end], spared)
+        puts_marked_first(notes[start..end], chosen[start..end], spared)
+          and puts_tune_first(notes[start..end], chosen[start..end], spared)
       }
     }
   }
 }
 
 // The phrase was also assigned with no limb spared, and sparing one lost nothing against that. If
-// no note is flagged, that may have been without its tune.
+// no note is unplayable, that may have been without its tune.
 spec fn costs_no_note(notes: [Note], split: [Stroke?], chosen: [Stroke?], spared: Limb) -> Bool {
   any assign_phrase(notes: asked, split: same) returned unspared {
     (asked == notes or (is_playable(chosen) and asked == chords.without_tune(notes)))
@@ -128,7 +128,7 @@ pub fn make(piece: Arrangement, width: Width = search.usual_width) -> Plan {
   claim if succeeds {
     any Prices.rest_ms(_) returned rest_ms {
       each_phrase_improves(piece.notes, rest_ms, result.chosen, result.split, piece.spared)
-        and each_phrase_spares_essentials(piece.notes, rest_ms, result.chosen, piece.spared)
+        and each_phrase_puts_essentials_first(piece.notes, rest_ms, result.chosen, piece.spared)
         and sparing_costs_no_phrase_a_note(
           piece.notes, rest_ms, result.chosen, result.split, piece.spared,
         )
@@ -209,7 +209,7 @@ fn assign(
   claim if succeeds {
     any Prices.rest_ms(_) returned rest_ms {
       each_phrase_improves(notes, rest_ms, result.chosen, result.split, spared)
-        and each_phrase_spares_essentials(notes, rest_ms, result.chosen, spared)
+        and each_phrase_puts_essentials_first(notes, rest_ms, result.chosen, spared)
         and sparing_costs_no_phrase_a_note(notes, rest_ms, result.chosen, result.split, spared)
     }
   }
@@ -223,7 +223,7 @@ fn assign(
     invariant chosen.size == start and start <= notes.size and is_no_harder(chosen, split[..start])
     invariant is_break(notes, rest_ms, start)
       and each_phrase_improves(notes, rest_ms, chosen, split, spared)
-    invariant each_phrase_spares_essentials(notes, rest_ms, chosen, spared)
+    invariant each_phrase_puts_essentials_first(notes, rest_ms, chosen, spared)
     invariant sparing_costs_no_phrase_a_note(notes, rest_ms, chosen, split, spared)
 
     // Whichever assignment wins a phrase, it came from `priced`.
@@ -257,7 +257,7 @@ fn assign_phrase(
   }
 
   claim if succeeds {
-    spares_marked(notes, result, spared: none) and spares_tune(notes, result, spared: none)
+    puts_marked_first(notes, result, spared: none) and puts_tune_first(notes, result, spared: none)
   }
 
   if notes.all(note => note.role != :tune) {
@@ -269,12 +269,12 @@ fn assign_phrase(
   plain = chords.without_tune(notes)
   usual = improved(edit searcher, prices, tower, plain, split, spared: none)
   if unplayable(usual) == 0 {
-    // Only effort can decide between two that flag nothing, with a tune or without.
+    // Only effort can decide between two that play every note, with a tune or without.
     prove improves(notes, usual, split, spared: none) by {
-      rules.nothing_flagged(notes, usual)
-      rules.nothing_flagged(notes, split)
-      rules.nothing_flagged(plain, usual)
-      rules.nothing_flagged(plain, split)
+      rules.none_unplayable(notes, usual)
+      rules.none_unplayable(notes, split)
+      rules.none_unplayable(plain, usual)
+      rules.none_unplayable(plain, split)
       cases is_playable(split)
     }
 
@@ -300,7 +300,7 @@ fn assign_phrase_sparing(
   }
 
   claim if succeeds {
-    spares_marked(notes, result, spared) and spares_tune(notes, result, spared)
+    puts_marked_first(notes, result, spared) and puts_tune_first(notes, result, spared)
   }
 
   claim if succeeds { costs_no_note(notes, split, result, spared) }
@@ -342,7 +342,7 @@ fn with_limb_spared(
   }
 
   claim if succeeds {
-    spares_marked(notes, result, spared) and spares_tune(notes, result, spared)
+    puts_marked_first(notes, result, spared) and puts_tune_first(notes, result, spared)
   }
 
   claim if succeeds { is_no_loss(notes, result, found, spared) }
@@ -405,7 +405,7 @@ fn improved(
   }
 
   claim if succeeds {
-    spares_marked(notes, result, spared) and spares_tune(notes, result, spared)
+    puts_marked_first(notes, result, spared) and puts_tune_first(notes, result, spared)
   }
 
   // Where a limb is spared, the rival has already been searched for, and is hard to match unguided.
@@ -416,7 +416,7 @@ fn improved(
   best = if is_better(notes, searched, rival, spared) { searched } else { rival }
 
   // An unmarked note can only be to blame if there is one, and a marked note or a tune note is
-  // flagged.
+  // unplayable.
   if losses(notes, best) == (0, 0) or notes.all(note => note.marking is not none) {
     return with_notes_saved(edit searcher, prices, tower, notes, best, spared)
   }
@@ -431,7 +431,7 @@ fn improved(
   with_notes_saved(edit searcher, prices, tower, notes, saved, spared)
 }
 
-// If a note is still flagged once the free limbs are used, this searches again with foresight.
+// If a note is still unplayable once the free limbs are used, this searches again with foresight.
 fn with_notes_saved(
   edit searcher: Searcher,
   prices: Prices,
@@ -457,7 +457,7 @@ fn with_notes_saved(
   with_free_limbs_used(edit searcher, prices, tower, notes, saved, spared)
 }
 
-// Whatever the search has missed, no note stays flagged while a limb is free for it.
+// Whatever the search has missed, no note stays unplayable while a limb is free for it.
 fn with_free_limbs_used(
   edit searcher: Searcher,
   prices: Prices,
@@ -478,7 +478,8 @@ fn with_free_limbs_used(
 }
 
 // Has her module price limbs that a search found playable. If it disagrees, it has a rule that the
-// search can't see, and flagging the note would hide that another limb may be free for it.
+// search can't see, and calling the note unplayable would hide that another limb may be free for
+// it.
 fn as_searched(
   edit searcher: Searcher,
   prices: Prices,
@@ -540,11 +541,11 @@ fn by_itself(
     any assign(notes: fewer, spared: same) returned alone {
       same == spared
         and chords.differ_only_in_role(fewer, kept)
-        and marked_flagged(notes, result) == marked_flagged(kept, alone.chosen)
+        and unplayable_marked(notes, result) == unplayable_marked(kept, alone.chosen)
         and (if group == :marked {
-          marked_flagged(notes, result) == flagged(alone.chosen)
+          unplayable_marked(notes, result) == unplayable_notes(alone.chosen)
         } else {
-          tune_flagged(notes, result) == tune_flagged(kept, alone.chosen)
+          unplayable_tune(notes, result) == unplayable_tune(kept, alone.chosen)
         })
     }
   }
@@ -560,22 +561,22 @@ fn among_others(tower: Tower, notes: [Note], group: Group, given: [Stroke?]) -> 
   proved require all_keep_rules(tower, notes.filter(note => group.has(note)), given)
   spec kept = notes.filter(note => group.has(note))
   claim all_keep_rules(tower, notes, result)
-  claim marked_flagged(notes, result) == marked_flagged(kept, given)
+  claim unplayable_marked(notes, result) == unplayable_marked(kept, given)
   claim if group == :marked {
-    marked_flagged(notes, result) == flagged(given)
+    unplayable_marked(notes, result) == unplayable_notes(given)
   } else {
-    tune_flagged(notes, result) == tune_flagged(kept, given)
+    unplayable_tune(notes, result) == unplayable_tune(kept, given)
   }
 
   var strokes = List<Stroke?>(), used = 0
   for index, note in notes {
     invariant used == notes[..index].count(it => group.has(it))
     invariant all_keep_rules(tower, notes[..index], strokes)
-    invariant marked_flagged(notes, strokes) == marked_flagged(kept, given[..used])
+    invariant unplayable_marked(notes, strokes) == unplayable_marked(kept, given[..used])
     invariant if group == :marked {
-      marked_flagged(notes, strokes) == flagged(given[..used])
+      unplayable_marked(notes, strokes) == unplayable_notes(given[..used])
     } else {
-      tune_flagged(notes, strokes) == tune_flagged(kept, given[..used])
+      unplayable_tune(notes, strokes) == unplayable_tune(kept, given[..used])
     }
 
     if not group.has(note) {
@@ -665,7 +666,7 @@ fn played(notes: [Note], strokes: [Stroke?], group: Group) -> Map<Size, Limb> {
   limbs
 }
 
-// How many marked notes are flagged, and how many tune notes, which compare in that order.
+// How many marked notes are unplayable, and how many tune notes, which compare in that order.
 fn losses(notes: [Note], strokes: [Stroke?]) -> (Int, Int) {
   (marked_left_out(notes, strokes), unplayable_in_tune(notes, strokes))
 }
@@ -705,7 +706,7 @@ fn cost(notes: [Note], strokes: [Stroke?], spared: Limb?) -> Cost {
 
 fn marked_left_out(notes: [Note], strokes: [Stroke?]) -> Int {
   require strokes.size == notes.size
-  claim result == marked_flagged(notes, strokes)
+  claim result == unplayable_marked(notes, strokes)
   claim if is_playable(strokes) { result == 0 }
 
   var count = 0
@@ -718,7 +719,7 @@ fn marked_left_out(notes: [Note], strokes: [Stroke?]) -> Int {
 
 fn undoubled_left_out(notes: [Note], strokes: [Stroke?]) -> Int {
   require strokes.size == notes.size
-  claim result == undoubled_flagged(notes, strokes)
+  claim result == unplayable_undoubled(notes, strokes)
   claim if is_playable(strokes) { result == 0 }
 
   var count = 0

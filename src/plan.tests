@@ -133,20 +133,21 @@ test "whatever her measurements, no limb goes too far, too fast or too far acros
   expect_possible(make(arrangement.read(drawn.text), width), drawn.hands, drawn.feet)
 }
 
-fn flagged_markings(plan: Plan) -> List<Int> {
+fn unplayable_markings(plan: Plan) -> List<Int> {
   List
     .filled_by(plan.notes.size, i => i)
     .filter(i => plan.notes[i].marking is not none and plan.chosen[i] is none)
 }
 
-test "no more marked notes are flagged than with the unmarked ones taken out" (
+test "no more marked notes are unplayable than with the unmarked ones taken out" (
   seed: u64,
   width: Narrow,
 ) {
   set_time_limit(120s)
   for piece in [passages.crowded_piece(seed), random_settings.piece(seed)] {
     alone = Arrangement { ..piece, notes: piece.notes.filter(note => note.marking is not none) }
-    expect flagged_markings(make(piece, width)).size <= flagged_markings(make(alone, width)).size
+    expect unplayable_markings(make(piece, width)).size
+      <= unplayable_markings(make(alone, width)).size
   }
 }
 
@@ -158,7 +159,7 @@ fn hard_pieces(seed: u64) -> List<Arrangement> {
   ]
 }
 
-test "leaving out the unmarked notes wouldn't make room for a marked one that's flagged" (
+test "leaving out the unmarked notes wouldn't make room for a marked one that's unplayable" (
   seed: u64,
   width: Narrow,
 ) {
@@ -169,9 +170,9 @@ test "leaving out the unmarked notes wouldn't make room for a marked one that's 
 fn expect_no_room_for_marked(piece: Arrangement, width: Width) {
   plan = make(piece, width)
   prices = old_module.prices_for(piece)
-  missed = flagged_markings(plan)
-  for wanted in missed {
-    limbs = List.filled_by(piece.notes.size, i => if i != wanted and missed.has(i) {
+  unplayable = unplayable_markings(plan)
+  for wanted in unplayable {
+    limbs = List.filled_by(piece.notes.size, i => if i != wanted and unplayable.has(i) {
       none
     } else {
       piece.notes[i].marking
@@ -182,12 +183,13 @@ fn expect_no_room_for_marked(piece: Arrangement, width: Width) {
   }
 }
 
-test "no limb is free for a note that's flagged" (seed: u64, width: Narrow) {
+test "no limb is free for a note that's unplayable" (seed: u64, width: Narrow) {
   set_time_limit(300s)
   for piece in hard_pieces(seed) { expect_no_free_limb(piece, make(piece, width)) }
 }
 
-// Her module is asked about each limb for each flagged note, with all the other limbs as they are.
+// Her module is asked about each limb for each unplayable note, with all the other limbs as they
+// are.
 fn expect_no_free_limb(piece: Arrangement, plan: Plan) {
   prices = old_module.prices_for(piece)
   for index, stroke in plan.chosen {
@@ -213,7 +215,7 @@ fn phrases(piece: Arrangement) -> List<List<Int>> {
   found
 }
 
-test "naming the tune changes a phrase only if it had a note flagged, and then for the better" (
+test "naming the tune changes only a phrase with an unplayable note, and then for the better" (
   seed: u64,
   width: Narrow,
 ) {
@@ -241,7 +243,7 @@ fn unplayable_counts(text: Str, width: Width) -> Counts {
   rank(plan.notes, plan.chosen).unplayable
 }
 
-test "no more tune notes are flagged than with the unmarked accompaniment taken out" (
+test "no more tune notes are unplayable than with the unmarked accompaniment taken out" (
   seed: u64,
   width: Narrow,
 ) {
@@ -270,7 +272,7 @@ fn expect_marked_kept(drawn: PieceWithTune, width: Width) {
   expect unplayable_counts(drawn.text(), width).marked <= unplayable_counts(marked, width).marked
 }
 
-test "leaving out the unmarked accompaniment wouldn't free a limb for a flagged tune note" (
+test "leaving out the unmarked accompaniment wouldn't free a limb for an unplayable tune note" (
   seed: u64,
   width: Narrow,
 ) {
@@ -375,7 +377,7 @@ test "with a limb spared, marked notes and the tune still give way to nothing le
   }
 }
 
-test "with a limb spared, no note is flagged that there's room for" (
+test "with a limb spared, no note is unplayable that there's room for" (
   seed: u64,
   spared: Limb,
   width: Narrow,
@@ -389,7 +391,7 @@ test "with a limb spared, no note is flagged that there's room for" (
   }
 }
 
-test "with a limb spared, naming the tune still only helps a phrase that had a note flagged" (
+test "with a limb spared, naming the tune still only helps a phrase that had an unplayable note" (
   seed: u64,
   spared: Limb,
   width: Narrow,
@@ -460,13 +462,13 @@ fn counts_below(piece: Arrangement, bound: Counts) -> Counts? {
   reached.values().filter(counts => counts < bound).min()
 }
 
-fn expect_fewest_flagged(text: Str, width: Width) {
+fn expect_fewest_unplayable(text: Str, width: Width) {
   expect counts_below(arrangement.read(text), unplayable_counts(text, width)) == none
 }
 
 test "no assignment of sixteen notes for slow limbs does better in the four counts" (seed: u64) {
   set_time_limit(300s)
-  expect_fewest_flagged(passages.leading_text(seed, notes: 16), search.usual_width)
+  expect_fewest_unplayable(passages.leading_text(seed, notes: 16), search.usual_width)
 }
 
 test "however narrow the search, no assignment of sixteen notes does better in the four counts" (
@@ -476,7 +478,7 @@ test "however narrow the search, no assignment of sixteen notes does better in t
 ) {
   set_time_limit(300s)
   for drawn in [random_tunes.draw(seed, most_notes: 16), random_tunes.thick(seed, most_notes: 16)] {
-    expect_fewest_flagged(
+    expect_fewest_unplayable(
       (if spared is some(limb) { drawn.sparing(limb) } else { drawn }).text(),
       width,
     )
@@ -501,7 +503,7 @@ fn ruled_piece(seed: u64, spared: Limb?) -> Arrangement {
   Arrangement { ..arrangement.read(drawn.text()), spared }
 }
 
-test "with any rules in her three prices, she gets an answer, and no limb is free for a flagged note" (
+test "with any rules in her three prices, she gets an answer that leaves no limb free" (
   seed: u64,
   spared: Limb?,
   width: Narrow,
@@ -511,7 +513,7 @@ test "with any rules in her three prices, she gets an answer, and no limb is fre
       added_rules.draw(seed, [:stroke, :move, :stance, :stance], may_outlast_rest: false) {
     piece = ruled_piece(seed, spared)
     expect_no_free_limb(piece, make(piece, width))
-    expect_fewest_flagged(random_tunes.thick(seed, most_notes: 8).text(), width)
+    expect_fewest_unplayable(random_tunes.thick(seed, most_notes: 8).text(), width)
   }
 }
 

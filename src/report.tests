@@ -122,9 +122,9 @@ test "the bars that are listed are just those that the printed notes make too de
   for bar, Pace { tempo, meter } in drawn.paces {
     rows = parts[0][1..].filter(row => row[0] == "{bar}")
     var reasons = List<Text>()
-    missed = rows.count(row => row[3] == "-")
-    if missed > 0 {
-      reasons.push("{missed} unplayable {if missed == 1 { "note" } else { "notes" }}")
+    unplayable = rows.count(row => row[3] == "-")
+    if unplayable > 0 {
+      reasons.push("{unplayable} unplayable {if unplayable == 1 { "note" } else { "notes" }}")
     }
 
     // The bar lasts 60 * meter / tempo seconds.
@@ -167,7 +167,7 @@ test "two ways of writing the same bells, with the same pedals among them, get o
   expect printed_words(drawn.with_tower(bells, "")) == printed_words(drawn.with_tower(bells, usual))
 }
 
-test "the tune and the flagged doubles are named first in the remarks, and counted" {
+test "the tune and the unplayable doubles are named first in the remarks, and counted" {
   expect report("limit 2\n1 1 C3 C4 C5*:RH C7:LF\n1 3 C#3 D7*\n2 1 C8") == """
     bar  beat  note  limb  effort  old  remarks
       1  1     C3    LF        22  LF
@@ -194,26 +194,27 @@ test "what's printed about the tune and the doubles agrees with the notes" (seed
   set_time_limit(120s)
   for drawn in [random_tunes.draw(seed), random_tunes.thick(seed)] {
     parts = printed_words(drawn.text())
-    var old_missed = 0, missed = Map<Int, Int>()
+    var old_unplayable = 0, unplayable = Map<Int, Int>()
     for index, note in drawn.notes {
       row = parts[0][index + 1]
       first_remark = (row.get(6) else "").trim_suffix(",")
       expect row[2] == note.written.name
       expect (first_remark == "tune") == note.is_tune
       expect (first_remark == "double") == (note.is_double and row[3] == "-")
-      if note.is_tune and row[5].ends_with("!") { old_missed += 1 }
-      if note.is_tune and row[3] == "-" { missed.increment(note.written.bar) }
+      if note.is_tune and row[5].ends_with("!") { old_unplayable += 1 }
+      if note.is_tune and row[3] == "-" { unplayable.increment(note.written.bar) }
     }
 
     if drawn.notes.any(note => note.is_tune) {
       expect parts[1][0].join(" ") == "effort unplayable in the tune"
-      expect parts[1][1][4] == "{old_missed}" and parts[1][2][4] == "{missed.values().sum()}"
+      expect parts[1][1][4] == "{old_unplayable}"
+        and parts[1][2][4] == "{unplayable.values().sum()}"
     } else {
       expect parts == printed_words(drawn.text_without_tune())
     }
 
     expect parts[2].filter(line => line.has("in")).map(line => "{line[1]} {line[5]}")
-      == missed.map((bar, count) => "{bar}: ({count}")
+      == unplayable.map((bar, count) => "{bar}: ({count}")
   }
 }
 

@@ -14,19 +14,19 @@ pub spec fn is_playable(strokes: [Stroke?]) -> Bool {
 
 spec fn points(strokes: [Stroke?]) -> Int { strokes.sum(each => Int(each?.effort else 0)) }
 
-pub spec fn flagged(strokes: [Stroke?]) -> Int { strokes.count(each => each is none) }
+pub spec fn unplayable_notes(strokes: [Stroke?]) -> Int { strokes.count(each => each is none) }
 
-pub spec fn marked_flagged(notes: [Note], strokes: [Stroke?]) -> Int {
+pub spec fn unplayable_marked(notes: [Note], strokes: [Stroke?]) -> Int {
   range_list(0, min(notes.size, strokes.size))
     .count(i => notes[i].marking is not none and strokes[i] is none)
 }
 
-pub spec fn tune_flagged(notes: [Note], strokes: [Stroke?]) -> Int {
+pub spec fn unplayable_tune(notes: [Note], strokes: [Stroke?]) -> Int {
   range_list(0, min(notes.size, strokes.size))
     .count(i => notes[i].role == :tune and strokes[i] is none)
 }
 
-pub spec fn undoubled_flagged(notes: [Note], strokes: [Stroke?]) -> Int {
+pub spec fn unplayable_undoubled(notes: [Note], strokes: [Stroke?]) -> Int {
   range_list(0, min(notes.size, strokes.size))
     .count(i => notes[i].role != :double and strokes[i] is none)
 }
@@ -39,18 +39,18 @@ pub proof fn one_more_stroke(notes: [Note], strokes: [Stroke?], stroke: Stroke?)
   require strokes.size < notes.size
 
   spec note = notes[strokes.size]
-  claim marked_flagged(notes, strokes + [stroke])
-    == marked_flagged(notes, strokes)
+  claim unplayable_marked(notes, strokes + [stroke])
+    == unplayable_marked(notes, strokes)
       + if note.marking is not none and stroke is none { 1 } else { 0 }
-  claim tune_flagged(notes, strokes + [stroke])
-    == tune_flagged(notes, strokes) + if note.role == :tune and stroke is none { 1 } else { 0 }
+  claim unplayable_tune(notes, strokes + [stroke])
+    == unplayable_tune(notes, strokes) + if note.role == :tune and stroke is none { 1 } else { 0 }
 }
 
-pub proof fn nothing_flagged(notes: [Note], strokes: [Stroke?]) {
+pub proof fn none_unplayable(notes: [Note], strokes: [Stroke?]) {
   claim if is_playable(strokes) {
-    marked_flagged(notes, strokes) == 0
-      and tune_flagged(notes, strokes) == 0
-      and undoubled_flagged(notes, strokes) == 0
+    unplayable_marked(notes, strokes) == 0
+      and unplayable_tune(notes, strokes) == 0
+      and unplayable_undoubled(notes, strokes) == 0
   }
 }
 
@@ -58,16 +58,20 @@ pub spec fn is_no_harder(chosen: [Stroke?], split: [Stroke?]) -> Bool {
   if is_playable(split) { is_playable(chosen) and points(chosen) <= points(split) } else { true }
 }
 
-// It flags fewer marked notes, or failing that fewer tune notes, or fewer notes, or fewer that
-// aren't doubles. Failing all that, it gives the spared limb fewer notes, or else takes less
+// Fewer marked notes are unplayable, or failing that fewer tune notes, or fewer notes, or fewer
+// that aren't doubles. Failing all that, it gives the spared limb fewer notes, or else takes less
 // effort.
 pub spec fn beats(notes: [Note], strokes: [Stroke?], rival: [Stroke?], spared: Limb?) -> Bool {
-  (marked, rival_marked) = (marked_flagged(notes, strokes), marked_flagged(notes, rival))
+  (marked, rival_marked) = (unplayable_marked(notes, strokes), unplayable_marked(notes, rival))
   if marked != rival_marked { return marked < rival_marked }
-  (tune, rival_tune) = (tune_flagged(notes, strokes), tune_flagged(notes, rival))
+  (tune, rival_tune) = (unplayable_tune(notes, strokes), unplayable_tune(notes, rival))
   if tune != rival_tune { return tune < rival_tune }
-  if flagged(strokes) != flagged(rival) { return flagged(strokes) < flagged(rival) }
-  (single, rival_single) = (undoubled_flagged(notes, strokes), undoubled_flagged(notes, rival))
+  if unplayable_notes(strokes) != unplayable_notes(rival) {
+    return unplayable_notes(strokes) < unplayable_notes(rival)
+  }
+
+  (single, rival_single) =
+    (unplayable_undoubled(notes, strokes), unplayable_undoubled(notes, rival))
   if single != rival_single { return single < rival_single }
   (sore, rival_sore) = (struck_by(spared, strokes), struck_by(spared, rival))
   if sore != rival_sore { return sore < rival_sore }
@@ -76,10 +80,10 @@ pub spec fn beats(notes: [Note], strokes: [Stroke?], rival: [Stroke?], spared: L
 
 spec fn four_counts(notes: [Note], strokes: [Stroke?]) -> (Int, Int, Int, Int) {
   (
-    marked_flagged(notes, strokes),
-    tune_flagged(notes, strokes),
-    flagged(strokes),
-    undoubled_flagged(notes, strokes),
+    unplayable_marked(notes, strokes),
+    unplayable_tune(notes, strokes),
+    unplayable_notes(strokes),
+    unplayable_undoubled(notes, strokes),
   )
 }
 
@@ -90,7 +94,7 @@ pub spec fn is_no_loss(notes: [Note], strokes: [Stroke?], unspared: [Stroke?], s
       and struck_by(sore, strokes) <= struck_by(sore, unspared))
 }
 
-// An assignment that flags nothing compares with any other in the same way, whatever the tune is.
+// An assignment that plays every note compares with any other in the same way, whatever the tune.
 pub proof fn roles_are_moot(
   notes: [Note],
   others: [Note],
@@ -102,20 +106,20 @@ pub proof fn roles_are_moot(
   claim beats(notes, strokes, rival, spared) == beats(others, strokes, rival, spared)
   claim is_no_loss(notes, strokes, rival, spared) == is_no_loss(others, strokes, rival, spared)
 
-  nothing_flagged(notes, strokes)
-  nothing_flagged(notes, rival)
-  nothing_flagged(others, strokes)
-  nothing_flagged(others, rival)
+  none_unplayable(notes, strokes)
+  none_unplayable(notes, rival)
+  none_unplayable(others, strokes)
+  none_unplayable(others, rival)
 }
 
-// It flags fewer marked notes than `marked`, or as many and no more tune notes than `tune`.
+// Fewer marked notes are unplayable than `marked`, or as many and no more tune notes than `tune`.
 pub spec fn loses_at_most(notes: [Note], strokes: [Stroke?], marked: Int, tune: Int) -> Bool {
-  marked_flagged(notes, strokes) < marked
-    or (marked_flagged(notes, strokes) == marked and tune_flagged(notes, strokes) <= tune)
+  unplayable_marked(notes, strokes) < marked
+    or (unplayable_marked(notes, strokes) == marked and unplayable_tune(notes, strokes) <= tune)
 }
 
 pub spec fn loses_no_more(notes: [Note], strokes: [Stroke?], rival: [Stroke?]) -> Bool {
-  loses_at_most(notes, strokes, marked_flagged(notes, rival), tune_flagged(notes, rival))
+  loses_at_most(notes, strokes, unplayable_marked(notes, rival), unplayable_tune(notes, rival))
 }
 
 // Whether `at` is either end of the piece, or the index of a note that follows a rest.

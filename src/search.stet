@@ -95,7 +95,7 @@ pub fn Searcher.widest(self) -> Searcher {
   Searcher { prices: @prices, tower: @tower, width, piece_size: @piece_size, rest_ms: @rest_ms }
 }
 
-// Returns a limb for each note, or none to leave it out. The notes are in order of time.
+// Returns a limb for each note, or none where it's unplayable. The notes are in order of time.
 //
 // `kept` has a limb, by index, for marked notes and tune notes that can all be played together.
 // However narrow the search is, it plays more marked notes than that, or as many and at least as
@@ -229,7 +229,7 @@ fn Searcher.can_go_on(
   }
 }
 
-// Offers each way that continues one of `ways` with the turn's note, played or left out.
+// Offers each way that continues one of `ways` with the turn's note, played or not.
 fn Searcher.continue_each(edit self, ways: [Way], notes: [Note], turn: Turn, offer: fn(Way)) {
   index = turn.index
   note = notes[index]
@@ -314,8 +314,8 @@ fn ranked(take ways: List<Way>, notes: [Note]) -> List<Way> {
   queue.map(((_, way)) => way)
 }
 
-// Counts a spoiled note as left out already. Otherwise, by the time that it came, the ways that had
-// kept its limb free might all have been dropped as too costly.
+// Counts a spoiled note as unplayable already. Otherwise, by the time that it came, the ways that
+// had kept its limb free might all have been dropped as too costly.
 fn Way.outlook(self, notes: [Note]) -> Cost {
   if @spoiled is some(index) { @cost.with_note(notes[index], none) } else { @cost }
 }

@@ -143,7 +143,7 @@ test "a short passage whose markings clash loses no more notes than it has to" {
   expect found.marked == best.marked and found.all == best.all
 }
 
-test "a note that was left out gets the easiest limb that's free before and after it" {
+test "a note with no limb gets the easiest limb that's free before and after it" {
   piece = arrangement.read("1 1 C6\n2 1 C6\n2 1.1 C6\n3 1 A4 C5 C6")
   prices = old_module.prices_for(piece)
   var searcher = Searcher(prices, piece)
@@ -235,7 +235,7 @@ test "even the narrowest search does as well as its guide" (seed: u64, spared: L
   }
 }
 
-test "a note that was left out only gets the spared limb if no other is free" {
+test "a note with no limb only gets the spared limb if no other is free" {
   piece = arrangement.read("1 1 C6\n2 1 C5 C6")
   prices = old_module.prices_for(piece)
   var searcher = Searcher(prices, piece)

@@ -46,32 +46,32 @@ def run(notes, tempo, hand_speed, tune="none", spared=None):
     return [line.split() for line in listing.splitlines()[1:]], scores, demanding
 
 
-def marked_flagged(rows):
+def unplayable_marked(rows):
     return sum(row[3] == "-" and "marked" in row for row in rows)
 
 
-def tune_flagged(rows):
+def unplayable_tune(rows):
     return sum(row[3] == "-" and "tune," in row for row in rows)
 
 
 def standing(rows, spared):
     """The four counts, and the notes that the spared limb plays."""
-    flagged = [row for row in rows if row[3] == "-"]
-    undoubled = sum("double," not in row for row in flagged)
-    return marked_flagged(rows), tune_flagged(rows), len(flagged), undoubled, sum(row[3] == spared for row in rows)
+    unplayable = [row for row in rows if row[3] == "-"]
+    undoubled = sum("double," not in row for row in unplayable)
+    return unplayable_marked(rows), unplayable_tune(rows), len(unplayable), undoubled, sum(row[3] == spared for row in rows)
 
 
 def check(notes, tempo, hand_speed=carillon.HER_HANDS.speed, tune="none", spared=None):
     """Returns the (effort, unplayable) of the old split and of the new assignment."""
     rows, scores, demanding = run(notes, tempo, hand_speed, tune, spared)
     alone, _, _ = run([note for note in notes if note.marking], tempo, hand_speed, tune, spared)
-    assert marked_flagged(rows) <= marked_flagged(alone), (marked_flagged(rows), marked_flagged(alone))
+    assert unplayable_marked(rows) <= unplayable_marked(alone), (unplayable_marked(rows), unplayable_marked(alone))
 
     if tune == "top":
         tops = set({note.ms: note.pitch for note in notes}.items())
         assert [row[6:7] in (["tune"], ["tune,"]) for row in rows] == [note[:2] in tops for note in notes]
         bare, _, _ = run([note for note in notes if note.marking or note[:2] in tops], tempo, hand_speed, tune, spared)
-        assert tune_flagged(rows) <= tune_flagged(bare) or marked_flagged(rows) < marked_flagged(bare)
+        assert unplayable_tune(rows) <= unplayable_tune(bare) or unplayable_marked(rows) < unplayable_marked(bare)
 
     if spared:
         unspared, _, _ = run(notes, tempo, hand_speed, tune)
@@ -123,8 +123,8 @@ def anything(_sixteenth):
 random.seed(1)
 
 # One unbroken phrase of almost an hour, which the old split can play.
-(old_effort, old_missed), (new_effort, new_missed) = check(compose(15_000, 90, 2, tune_and_bass, 0), 90)
-assert old_missed == new_missed == 0 and new_effort < old_effort
+(old_effort, old_unplayable), (new_effort, new_unplayable) = check(compose(15_000, 90, 2, tune_and_bass, 0), 90)
+assert old_unplayable == new_unplayable == 0 and new_effort < old_effort
 
 # Pieces that nobody could play: too thick, too fast, and for fists that hardly move.
 check(compose(2000, 70, 1, anything, 0.1), 70)
@@ -138,7 +138,8 @@ check(compose(500, 100, 1, anything, 0), 100, hand_speed=1, tune="top")
 
 # With a limb to spare. The right fist could rest more than the old split's effort allows, so nearly
 # all of that is spent.
-(old_effort, old_missed), (new_effort, new_missed) = check(compose(15_000, 90, 2, tune_and_bass, 0), 90, spared="RH")
-assert old_missed == new_missed == 0 and old_effort - 200 < new_effort <= old_effort
+notes = compose(15_000, 90, 2, tune_and_bass, 0)
+(old_effort, old_unplayable), (new_effort, new_unplayable) = check(notes, 90, spared="RH")
+assert old_unplayable == new_unplayable == 0 and old_effort - 200 < new_effort <= old_effort
 check(compose(1000, 70, 1, anything, 0.1), 70, tune="top", spared="LH")
 check(compose(300, 100, 1, anything, 0.1), 100, hand_speed=1, spared="RF")

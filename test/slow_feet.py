@@ -30,7 +30,7 @@ for count, effort in [(3000, 85_332), (10_000, 283_082)]:
     assert scores == [effort, 0, 1], scores
 
 # The right foot has to stay off all the B3s for the sake of the chord, which is too far ahead for
-# the search to foresee. So it's sparing that foot that saves the last flagged note.
+# the search to foresee. So it's sparing that foot that saves the last unplayable note.
 opening = [*sixteenths("B3", 96, from_bar=1), "7 1 G4 C5 E5"]
 scores = new_scores(["feet speed 1", "feet stroke 100", "spare RF", *opening, *sixteenths("C4", 3000, from_bar=8)])
 assert scores[1:] == [0, 1], scores
