@@ -2,7 +2,6 @@
 // from `priced`, whoever proposed its limbs, so they all keep the same rules at the same prices.
 import ./music { Limb, Note, Tower }
 import ./old_module { Attempt, Effort, Prices }
-import ./rules
 
 pub data Stroke { limb: Limb, effort: Effort }
 
@@ -67,28 +66,3 @@ fn attempt(tower: Tower, note: Note, proposed: Limb?) -> Attempt {
 }
 
 fn stroke(limb: Limb?, effort: Effort?) -> Stroke? { Stroke { limb: try limb, effort: try effort } }
-
-// The effort of the notes that are played.
-pub fn effort(strokes: [Stroke?]) -> Int { strokes.sum(each => Int(each?.effort else 0)) }
-
-pub fn unplayable(strokes: [Stroke?]) -> Int { strokes.count(each => each is none) }
-
-pub fn unplayable_in_tune(notes: [Note], strokes: [Stroke?]) -> Int {
-  require strokes.size == notes.size
-  claim result == rules.unplayable_tune(notes, strokes)
-  claim if rules.is_playable(strokes) { result == 0 }
-
-  var count = 0
-  for index, stroke in strokes {
-    if stroke is none and notes[index].role == :tune { count += 1 }
-  }
-
-  count
-}
-
-// How many notes the limb plays, which is none at all if there's no limb.
-pub fn played_by(limb: Limb?, strokes: [Stroke?]) -> Int {
-  claim result == rules.struck_by(limb, strokes)
-
-  strokes.count(each => each is some(it) and it.limb == limb)
-}

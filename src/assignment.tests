@@ -27,12 +27,3 @@ test "her measurements reach her module" {
   expect old_split("hands reach 100\n1 1 G4 C6") == "LH10 -"
   expect old_split("feet stroke 600\n1 1 C3\n1 1.5 C3") == "LF22 -"
 }
-
-test "a score adds up the notes that are played, and counts the others" {
-  strokes: List<Stroke?> = [
-    Stroke { limb: :left_hand, effort: 3 },
-    none,
-    Stroke { limb: :left_foot, effort: 4 },
-  ]
-  expect effort(strokes) == 7 and unplayable(strokes) == 1
-}

@@ -20,7 +20,7 @@ const furthest_back = 64
 
 // A way from some note to the end of the phrase, and its four counts. It can follow any position
 // in which no limb's latest note is barred.
-data Ending { lost: Cost, barred: Earlier }
+data Ending { unplayable: Unplayable, barred: Earlier }
 
 // Returns a limb for each note, or none where it's unplayable, as `limbs_for` does.
 pub fn Searcher.with_foresight(edit self, notes: [Note], spared: Limb?) -> List<Limb?> {
@@ -30,12 +30,12 @@ pub fn Searcher.with_foresight(edit self, notes: [Note], spared: Limb?) -> List<
   while endings.pop() is some(ahead) {
     index = steps.size
     turn = Turn { index, options: options[index], is_kept: false, spared, guide_limb: none }
-    var best = Map<Position, Way>(), least: Cost? = none
+    var best = Map<Position, Way>(), least: Unplayable? = none
     @continue_each(ways, notes, turn, way => {
-      lost = way.lost_in_all(index, ahead)
-      if least is some(it) and it < lost { return }
-      if least != lost { best.clear() }
-      least = lost
+      counts = way.unplayable_in_all(index, ahead)
+      if least is some(it) and it < counts { return }
+      if least != counts { best.clear() }
+      least = counts
       keep_if_best(edit best, way)
     })
 
@@ -48,7 +48,7 @@ pub fn Searcher.with_foresight(edit self, notes: [Note], spared: Limb?) -> List<
 }
 
 // The four counts of the whole phrase, for a way through the note at `index` and its best ending.
-fn Way.lost_in_all(self, index: Size, endings: [Ending]) -> Cost {
+fn Way.unplayable_in_all(self, index: Size, endings: [Ending]) -> Unplayable {
   var latest: Earlier = [0; 4]
   for limb, note in @position {
     if note is some(at) and index - at < furthest_back { latest[limb] = u64(1) << (index - at) }
@@ -56,18 +56,14 @@ fn Way.lost_in_all(self, index: Size, endings: [Ending]) -> Cost {
 
   ending = endings.first_where(it => not overlap(it.barred, latest))
     else panic("the last ending bars nothing")
-  Cost {
-    marked_left_out: @cost.marked_left_out + ending.lost.marked_left_out,
-    tune_left_out: @cost.tune_left_out + ending.lost.tune_left_out,
-    left_out: @cost.left_out + ending.lost.left_out,
-    undoubled_left_out: @cost.undoubled_left_out + ending.lost.undoubled_left_out,
-  }
+  @cost.unplayable.plus(ending.unplayable)
 }
 
 // The endings that may follow each note, from the last note back to the first.
 fn Searcher.endings(edit self, notes: [Note], options: [List<Option>]) -> List<List<Ending>> {
   room = if notes.size <= short_phrase { most_width } else { min(@width, most_endings) }
-  var all = List<List<Ending>>(), ahead: List<Ending> = [Ending { lost: Cost {}, barred: [0; 4] }]
+  var all = List<List<Ending>>()
+  var ahead: List<Ending> = [Ending { unplayable: Unplayable {}, barred: [0; 4] }]
   for index, note in reverse notes {
     var longer = List<Ending>()
     for Option { limb, .. } in options[index] {
@@ -80,12 +76,12 @@ fn Searcher.endings(edit self, notes: [Note], options: [List<Option>]) -> List<L
         var barred = a_note_back(ending.barred)
         barred[own] = in_the_way[own]
         barred[partner] |= in_the_way[partner]
-        longer.push(Ending { lost: ending.lost, barred })
+        longer.push(Ending { unplayable: ending.unplayable, barred })
       }
     }
 
-    for Ending { lost, barred } in ahead {
-      longer.push(Ending { lost: lost.with_note(note, none), barred: a_note_back(barred) })
+    for Ending { unplayable, barred } in ahead {
+      longer.push(Ending { unplayable: unplayable.with_note(note), barred: a_note_back(barred) })
     }
 
     all.push(replace(edit ahead, worth_keeping(longer, room)))
@@ -116,7 +112,7 @@ fn Searcher.in_the_way(edit self, limb: Limb, notes: [Note], options: [List<Opti
 // Best first, without the endings that lose no fewer notes than another and bar all that it bars.
 // The last bars nothing, whether there's room or not, so that every way has an ending.
 fn worth_keeping(take endings: List<Ending>, room: Int) -> List<Ending> {
-  endings.sort_by(it => (it.lost, it.barred.sum(notes => notes.count_ones())))
+  endings.sort_by(it => (it.unplayable, it.barred.sum(notes => notes.count_ones())))
   var kept = List<Ending>()
   for ending in endings {
     if kept.size >= room and ending.barred != [0; 4] { continue }

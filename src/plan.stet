@@ -1,11 +1,10 @@
 // Assigns a whole piece. In each phrase, the search's answer stands only if her module prices it
 // better than the old split, so the promises here don't depend on how well the search does.
 import ./arrangement { Arrangement }
-import ./assignment {
-  Stroke, effort, is_priced, keeps_rules, played_by, priced, unplayable, unplayable_in_tune,
-}
+import ./assignment { Stroke, is_priced, keeps_rules, priced }
 import ./body
 import ./chords
+import ./cost { effort, is_better, played_by, plays_every_note, unplayable }
 import ./music { Limb, Note, Tower }
 import ./old_module { OldModule, Prices }
 import ./rules {
@@ -13,7 +12,7 @@ import ./rules {
   is_no_loss, is_phrase, is_playable, loses_at_most, loses_no_more, unplayable_marked,
   unplayable_tune, unplayable_undoubled,
 }
-import ./search { Cost, Route, Searcher, Width }
+import ./search { Route, Searcher, Width }
 
 // Each list has one item for each note.
 pub data Plan {
@@ -268,7 +267,7 @@ fn assign_phrase(
   // from the limbs that she'd have had without it.
   plain = chords.without_tune(notes)
   usual = improved(edit searcher, prices, tower, plain, split, spared: none)
-  if unplayable(usual) == 0 {
+  if plays_every_note(usual) {
     // Only effort can decide between two that play every note, with a tune or without.
     prove improves(notes, usual, split, spared: none) by {
       rules.none_unplayable(notes, usual)
@@ -314,7 +313,7 @@ fn assign_phrase_sparing(
   plain = chords.without_tune(notes)
   plain_unspared = assign_phrase(edit searcher, prices, tower, plain, split)
   usual = with_limb_spared(edit searcher, prices, tower, plain, split, plain_unspared, spared)
-  if unplayable(usual) == 0 {
+  if plays_every_note(usual) {
     proof rules.roles_are_moot(notes, plain, usual, split, spared)
     proof rules.roles_are_moot(notes, plain, usual, plain_unspared, spared)
     return usual
@@ -348,14 +347,14 @@ fn with_limb_spared(
   claim if succeeds { is_no_loss(notes, result, found, spared) }
 
   // A phrase that she could play with the old split never takes more effort than that did.
-  budget = if unplayable(split) == 0 { some(effort(split)) } else { none }
+  budget = if plays_every_note(split) { some(effort(split)) } else { none }
   rival = if is_better(notes, found, split, spared) { found } else { split }
-  if unplayable(rival) == 0 {
+  if plays_every_note(rival) {
     return with_every_note(edit searcher, prices, tower, notes, rival, spared, budget)
   }
 
   best = improved(edit searcher, prices, tower, notes, rival, spared)
-  if unplayable(best) > 0 { return best }
+  if not plays_every_note(best) { return best }
 
   // Now and then, this search saves the last note that the other one missed. These limbs then stand
   // whatever tune she names, and a tune may save that note too. So they had better be the best.
@@ -417,7 +416,7 @@ fn improved(
 
   // An unmarked note can only be to blame if there is one, and a marked note or a tune note is
   // unplayable.
-  if losses(notes, best) == (0, 0) or notes.all(note => note.marking is not none) {
+  if unplayable(notes, best).essentials() == (0, 0) or notes.all(note => note.marking is not none) {
     return with_notes_saved(edit searcher, prices, tower, notes, best, spared)
   }
 
@@ -446,7 +445,7 @@ fn with_notes_saved(
   }
 
   filled = with_free_limbs_used(edit searcher, prices, tower, notes, found, spared)
-  if unplayable(filled) == 0 { return filled }
+  if plays_every_note(filled) { return filled }
 
   limbs = searcher.with_foresight(notes, spared)
   searched = as_searched(edit searcher, prices, tower, notes, limbs)
@@ -471,7 +470,7 @@ fn with_free_limbs_used(
     all_keep_rules(tower, notes, result) and improves(notes, result, found, spared)
   }
 
-  if unplayable(found) == 0 { return found }
+  if plays_every_note(found) { return found }
   limbs = searcher.filled_in(notes, found.map(stroke => stroke?.limb), _ => true, spared)
   filled = as_searched(edit searcher, prices, tower, notes, limbs)
   if is_better(notes, filled, found, spared) { filled } else { found }
@@ -621,14 +620,14 @@ fn with_essentials_saved(
     invariant loses_no_more(notes, bare, alone)
     invariant best == found or not loses_no_more(notes, found, best)
 
-    if losses(notes, bare) < losses(notes, best) {
+    if unplayable(notes, bare).essentials() < unplayable(notes, best).essentials() {
       limbs = searcher.limbs_for(notes, kept: played(notes, bare, :essential), spared: spared)
       searched = as_searched(edit searcher, prices, tower, notes, limbs)
       best = if is_better(notes, searched, bare, spared) { searched } else { bare }
     }
 
     bare = with_room_made(edit searcher, prices, tower, notes, best)
-    if losses(notes, bare) >= losses(notes, best) { return best }
+    if unplayable(notes, bare).essentials() >= unplayable(notes, best).essentials() { return best }
   }
 }
 
@@ -646,10 +645,8 @@ fn with_room_made(
 
   marked =
     priced(prices, tower, notes, searcher.safe_markings(notes, played(notes, found, :marked)))
-  if marked_left_out(notes, marked) < marked_left_out(notes, found)
-      or unplayable_in_tune(notes, found) == 0 {
-    return marked
-  }
+  before = unplayable(notes, found)
+  if unplayable(notes, marked).marked < before.marked or before.tune == 0 { return marked }
 
   kept = played(notes, found, :essential)
   limbs = List.filled_by(notes.size, i => kept.get(i))
@@ -666,11 +663,6 @@ fn played(notes: [Note], strokes: [Stroke?], group: Group) -> Map<Size, Limb> {
   limbs
 }
 
-// How many marked notes are unplayable, and how many tune notes, which compare in that order.
-fn losses(notes: [Note], strokes: [Stroke?]) -> (Int, Int) {
-  (marked_left_out(notes, strokes), unplayable_in_tune(notes, strokes))
-}
-
 // A phrase ends at a silence that frees every limb, so phrases can be assigned separately.
 fn phrase_end(notes: [Note], start: Size, rest_ms: Int) -> Size {
   require start < notes.size
@@ -682,50 +674,4 @@ fn phrase_end(notes: [Note], start: Size, rest_ms: Int) -> Size {
   }
 
   notes.size
-}
-
-// A tie isn't better, so she doesn't relearn a phrase for nothing.
-fn is_better(notes: [Note], searched: [Stroke?], rival: [Stroke?], spared: Limb?) -> Bool {
-  proved require searched.size == notes.size and rival.size == notes.size
-  claim result == beats(notes, searched, rival, spared)
-  claim if result and spared is none { is_no_harder(searched, rival) }
-
-  cost(notes, searched, spared) < cost(notes, rival, spared)
-}
-
-fn cost(notes: [Note], strokes: [Stroke?], spared: Limb?) -> Cost {
-  Cost {
-    marked_left_out: u32(marked_left_out(notes, strokes)),
-    tune_left_out: u32(unplayable_in_tune(notes, strokes)),
-    left_out: u32(unplayable(strokes)),
-    undoubled_left_out: u32(undoubled_left_out(notes, strokes)),
-    by_spared: u32(played_by(spared, strokes)),
-    effort: effort(strokes),
-  }
-}
-
-fn marked_left_out(notes: [Note], strokes: [Stroke?]) -> Int {
-  require strokes.size == notes.size
-  claim result == unplayable_marked(notes, strokes)
-  claim if is_playable(strokes) { result == 0 }
-
-  var count = 0
-  for index, stroke in strokes {
-    if stroke is none and notes[index].marking is not none { count += 1 }
-  }
-
-  count
-}
-
-fn undoubled_left_out(notes: [Note], strokes: [Stroke?]) -> Int {
-  require strokes.size == notes.size
-  claim result == unplayable_undoubled(notes, strokes)
-  claim if is_playable(strokes) { result == 0 }
-
-  var count = 0
-  for index, stroke in strokes {
-    if stroke is none and notes[index].role != :double { count += 1 }
-  }
-
-  count
 }

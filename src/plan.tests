@@ -18,7 +18,7 @@ test "the split is kept in a phrase where the search does worse, even if another
   var searcher = Searcher(prices, piece, width: 1)
   greedy = priced(prices, piece.tower, piece.notes, searcher.limbs_for(piece.notes))
   plan = make(piece, width: 1)
-  expect effort(greedy[..2]) > effort(plan.split[..2])
+  expect rank(plan.notes[..2], greedy[..2]).effort > rank(plan.notes[..2], plan.split[..2]).effort
   expect labels(plan.split) == "RH LH RH -" and labels(plan.chosen) == "RH LH LH RH"
 }
 

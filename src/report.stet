@@ -1,7 +1,7 @@
 // Writes a plan out: the annotated notes, both scores and the bars that remain too demanding.
 import unicode
 import ./arrangement { Arrangement }
-import ./assignment { Stroke, effort, played_by, unplayable, unplayable_in_tune }
+import ./cost { effort, played_by, unplayable }
 import ./demands { Demand }
 import ./music { Limb, Note, Tower }
 import ./plan { Plan }
@@ -59,12 +59,17 @@ fn obstacle(tower: Tower, note: Note, is_ruled_out: Bool) -> Str {
 }
 
 fn scores(made: Plan, spared: Limb?) -> Text {
-  header: List<Text> = ["", "effort", "unplayable"]
-  var rows = [header, score("old split", made.split), score("new assignment", made.chosen)]
+  (in_split, in_chosen) = (unplayable(made.notes, made.split), unplayable(made.notes, made.chosen))
+  var rows: List<List<Text>> = [
+    ["", "effort", "unplayable"],
+    ["old split", "{effort(made.split)}", "{in_split.all}"],
+    ["new assignment", "{effort(made.chosen)}", "{in_chosen.all}"],
+  ]
+
   if made.notes.any(note => note.role == :tune) {
     rows[0].push("in the tune")
-    rows[1].push("{unplayable_in_tune(made.notes, made.split)}")
-    rows[2].push("{unplayable_in_tune(made.notes, made.chosen)}")
+    rows[1].push("{in_split.tune}")
+    rows[2].push("{in_chosen.tune}")
   }
 
   if spared is some(limb) {
@@ -74,15 +79,11 @@ fn scores(made: Plan, spared: Limb?) -> Text {
   }
 
   var lines = unicode.format_table(rows, [:left, :right, :right, :right, :right])
-  if unplayable(made.split) > 0 {
+  if in_split.all > 0 {
     lines.add("Unplayable notes add no effort, so playing more of them can raise the score.\n")
   }
 
   lines
-}
-
-fn score(name: Str, strokes: [Stroke?]) -> List<Text> {
-  [name, "{effort(strokes)}", "{unplayable(strokes)}"]
 }
 
 fn demanding_bars(piece: Arrangement, made: Plan) -> Text {

@@ -6,6 +6,7 @@ part foresight, sparing
 
 import ./arrangement { Arrangement }
 import ./assignment { Stroke }
+import ./cost { Cost, Unplayable }
 import ./music { Limb, Note, Pitch, Tower }
 import ./old_module { Effort, Link, Prices }
 
@@ -18,31 +19,8 @@ const most_width = 65_536
 // piece. That takes a few seconds, and tens of megabytes.
 const most_positions = 8_000_000
 
-// Compared in this order, so no effort is saved by leaving a note out, and a marked note goes last.
-// The counts are narrow, like a Position's indexes, since the search spends its time moving ways.
-pub data Cost {
-  marked_left_out: u32 = 0,
-  tune_left_out: u32 = 0,
-  left_out: u32 = 0,
-  undoubled_left_out: u32 = 0,  // those that aren't doubles
-  by_spared: u32 = 0,           // the notes that the spared limb plays
-  effort: Int = 0,
-}
-
-pub Cost is Ordered
-
-pub fn Cost.with_note(self, note: Note, effort: Int?) -> Cost {
-  if effort is some(points) { return Cost { ..self, effort: @effort + points } }
-  Cost {
-    ..self,
-    marked_left_out: @marked_left_out + (if note.marking is none { 0 } else { 1 }),
-    tune_left_out: @tune_left_out + (if note.role == :tune { 1 } else { 0 }),
-    left_out: @left_out + 1,
-    undoubled_left_out: @undoubled_left_out + (if note.role == :double { 0 } else { 1 }),
-  }
-}
-
-// For each limb, the index of its latest note, or none if it has had time to rest.
+// For each limb, the index of its latest note, or none if it has had time to rest. The indexes are
+// narrow, since the search spends its time moving ways.
 type Position = [u32?; 4]
 
 // What a way did with one note, and which of the ways before that note it continues.
@@ -243,9 +221,9 @@ fn Searcher.continue_each(edit self, ways: [Way], notes: [Note], turn: Turn, off
     }
 
     spoiled = if way.spoiled == u32(index) { none } else { way.spoiled }
-    left_out = Way {
+    unplayed = Way {
       position,
-      cost: way.cost.with_note(note, none),
+      cost: way.cost.with_unplayable(note),
       step: Step { previous: u16(previous), limb: none },
       spoiled,
       is_safe: way.is_safe and not turn.is_kept,
@@ -255,9 +233,9 @@ fn Searcher.continue_each(edit self, ways: [Way], notes: [Note], turn: Turn, off
     for Option { limb, strike, spoils, is_safe } in turn.options {
       move = links[Int(limb)].move else continue
       stance = links[Int(limb.partner)].stance else continue
-      var played = copy left_out
+      var played = copy unplayed
       played.position[Int(limb)] = u32(index)
-      played.cost = way.cost.with_note(note, Int(strike) + move + stance)
+      played.cost = Cost { ..way.cost, effort: way.cost.effort + strike + move + stance }
       if limb == turn.spared { played.cost.by_spared += 1 }
       played.step.limb = limb
       played.spoiled = spoiled else spoils
@@ -266,7 +244,7 @@ fn Searcher.continue_each(edit self, ways: [Way], notes: [Note], turn: Turn, off
       offer(played)
     }
 
-    offer(left_out)
+    offer(unplayed)
   }
 }
 
@@ -303,10 +281,10 @@ fn ranked(take ways: List<Way>, notes: [Note]) -> List<Way> {
   ways.sort_by(way => way.outlook(notes))
 
   // The sharing is for the sake of unmarked notes, so marked notes by themselves never pay for it.
-  if ways.all(way => way.cost.left_out == way.cost.marked_left_out) { return ways }
+  if ways.all(way => way.cost.unplayable.all == way.cost.unplayable.marked) { return ways }
 
   var queue = List<(Int, Way)>()
-  for tier, alike in ways.chunks_by(way => way.outlook(notes).marked_left_out) {
+  for tier, alike in ways.chunks_by(way => way.outlook(notes).unplayable.marked) {
     for place, way in alike { queue.push(((place + 1) * (tier + 1).pow(2), way)) }
   }
 
@@ -317,7 +295,7 @@ fn ranked(take ways: List<Way>, notes: [Note]) -> List<Way> {
 // Counts a spoiled note as unplayable already. Otherwise, by the time that it came, the ways that
 // had kept its limb free might all have been dropped as too costly.
 fn Way.outlook(self, notes: [Note]) -> Cost {
-  if @spoiled is some(index) { @cost.with_note(notes[index], none) } else { @cost }
+  if @spoiled is some(index) { @cost.with_unplayable(notes[index]) } else { @cost }
 }
 
 fn keep_if_best(edit best: Map<Position, Way>, way: Way) {
