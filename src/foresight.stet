@@ -97,10 +97,10 @@ fn Searcher.in_the_way(edit self, limb: Limb, notes: [Note], options: [List<Opti
   last = notes.size - 1
   for back in 0..min(last, furthest_back) {
     at = last - 1 - back
-    if notes[last].ms - notes[at].ms >= @rest_ms { break }
+    if notes[last].ms - notes[at].ms >= @pricer.rest_ms { break }
     for Option { limb: other, .. } in options[at] {
       if other != limb and other != limb.partner { continue }
-      link = @link(other, notes[at], notes[last])
+      link = @pricer.link_free_after_rest(other, notes[at], notes[last])
       price = if other == limb { link.move } else { link.stance }
       if price is none { barred[Int(other)] |= u64(1) << back }
     }

@@ -7,8 +7,9 @@ part foresight, sparing
 import ./arrangement { Arrangement }
 import ./assignment { Stroke }
 import ./cost { Cost, Unplayable }
-import ./music { Limb, Note, Pitch, Tower }
-import ./old_module { Effort, Link, Prices }
+import ./music { Limb, Note }
+import ./old_module { Effort, Prices }
+import ./pricer { Pricer, free }
 
 // How many positions are followed from one note to the next.
 pub type Width = Int where 1 <= it <= 65_536
@@ -46,31 +47,17 @@ data Option { limb: Limb, strike: Effort, spoils: u32?, is_safe: Bool }
 // What a search is to do with the note at `index`.
 data Turn { index: Size, options: [Option], is_kept: Bool, spared: Limb?, guide_limb: Limb? }
 
-pub type Searcher {
-  prices: read Prices,
-  tower: read Tower,
-  width: Width,
-  piece_size: Size,
-  rest_ms: Int,
-  // so that Python is asked for each just once
-  strikes: Map<(Limb, Pitch), Effort?> = Map(),
-  links: Map<(Limb, Pitch, Pitch, Int), Link> = Map(),
-} where width <= usual_width or piece_size <= most_positions / width
+pub type Searcher { pub pricer: Pricer, width: Width, piece_size: Size }
+  where width <= usual_width or piece_size <= most_positions / width
 
 pub fn Searcher.new(prices: Prices, piece: Arrangement, width: Width = usual_width) -> Searcher {
-  Searcher {
-    prices,
-    tower: piece.tower,
-    width,
-    piece_size: piece.notes.size,
-    rest_ms: prices.rest_ms(),
-  }
+  Searcher { pricer: Pricer(prices, piece.tower), width, piece_size: piece.notes.size }
 }
 
 // Another for the same piece, which follows as many positions as it may.
 pub fn Searcher.widest(self) -> Searcher {
   width = (most_positions / max(@piece_size, 1)).clamp(usual_width, most_width)
-  Searcher { prices: @prices, tower: @tower, width, piece_size: @piece_size, rest_ms: @rest_ms }
+  Searcher { pricer: Pricer(@pricer.prices, @pricer.tower), width, piece_size: @piece_size }
 }
 
 // Returns a limb for each note, or none where it's unplayable. The notes are in order of time.
@@ -175,11 +162,13 @@ fn Searcher.easiest_free(
   note = notes[index]
   var links = [free; 4], efforts = List<(Limb, Int)>()
   for limb in Limb.all {
-    if latest[Int(limb)] is some(at) { links[Int(limb)] = @link(limb, notes[at], note) }
+    if latest[Int(limb)] is some(at) {
+      links[Int(limb)] = @pricer.link_free_after_rest(limb, notes[at], note)
+    }
   }
 
   for limb in Limb.all {
-    strike = @strike(limb, note) else continue
+    strike = @pricer.strike(limb, note) else continue
     move = links[Int(limb)].move else continue
     stance = links[Int(limb.partner)].stance else continue
     if @can_go_on(limb, index, notes, ahead) { efforts.push((limb, Int(strike) + move + stance)) }
@@ -198,12 +187,15 @@ fn Searcher.can_go_on(
   ahead: [[Size?; 4]],
 ) -> Bool {
   (note, own) = (notes[index], ahead[index][Int(limb)])
-  if own is some(next) and @link(limb, note, notes[next]).move is none { return false }
+  if own is some(next) and @pricer.link_free_after_rest(limb, note, notes[next]).move is none {
+    return false
+  }
+
   var at = index
   loop {
     at = ahead[at][Int(limb.partner)] else return true
-    if at > (own else notes.size) or notes[at].ms - note.ms >= @rest_ms { return true }
-    if @link(limb, note, notes[at]).stance is none { return false }
+    if at > (own else notes.size) or notes[at].ms - note.ms >= @pricer.rest_ms { return true }
+    if @pricer.link_free_after_rest(limb, note, notes[at]).stance is none { return false }
   }
 }
 
@@ -216,8 +208,8 @@ fn Searcher.continue_each(edit self, ways: [Way], notes: [Note], turn: Turn, off
     var links = [free; 4], position = way.position
     for limb in Limb.all {
       latest = way.position[Int(limb)] else continue
-      links[Int(limb)] = @link(limb, notes[latest], note)
-      if next_ms - notes[latest].ms >= @rest_ms { position[Int(limb)] = none }
+      links[Int(limb)] = @pricer.link_free_after_rest(limb, notes[latest], note)
+      if next_ms - notes[latest].ms >= @pricer.rest_ms { position[Int(limb)] = none }
     }
 
     spoiled = if way.spoiled == u32(index) { none } else { way.spoiled }
@@ -315,7 +307,7 @@ fn Searcher.options(edit self, notes: [Note], kept: Map<Size, Limb>) -> List<Lis
   var next_marked: [Size?; 4] = [none; 4], next_kept: [Size?; 4] = [none; 4]
   for index, note in reverse notes {
     for limb in Limb.all {
-      strike = @strike(limb, note) else continue
+      strike = @pricer.strike(limb, note) else continue
       options[index].push(Option {
         limb,
         strike,
@@ -334,20 +326,22 @@ fn Searcher.options(edit self, notes: [Note], kept: Map<Size, Limb>) -> List<Lis
 // `next` has the index of a later note for each limb. Returns one that can't be played after this.
 fn Searcher.spoiled(edit self, limb: Limb, note: Note, notes: [Note], next: [Size?; 4]) -> Size? {
   (own, partners) = (next[Int(limb)], next[Int(limb.partner)])
-  if partners is some(at) and @link(limb, note, notes[at]).stance is none { return at }
-  if own is some(at) and @link(limb, note, notes[at]).move is none { return at }
+  if partners is some(at) and @pricer.link_free_after_rest(limb, note, notes[at]).stance is none {
+    return at
+  }
+
+  if own is some(at) and @pricer.link_free_after_rest(limb, note, notes[at]).move is none {
+    return at
+  }
+
   none
 }
 
 // Whether the note is marked for a limb that has a key for it, but that her module keeps from it.
 pub fn Searcher.is_ruled_out(edit self, note: Note) -> Bool {
-  note.marking is some(limb) and @tower.allows(limb, note) and @strike(limb, note) is none
-}
-
-// The price of the stroke itself, or none if the tower, her marking or her module rules it out.
-fn Searcher.strike(edit self, limb: Limb, note: Note) -> Effort? {
-  if not @tower.allows(limb, note) { return none }
-  @strikes.get_or_insert_by((limb, note.pitch), () => @prices.strike(limb, note.pitch))
+  note.marking is some(limb)
+    and @pricer.tower.allows(limb, note)
+    and @pricer.strike(limb, note) is none
 }
 
 // `strokes` has her module's whole prices for the limbs. Returns the index of a note for which that
@@ -377,27 +371,14 @@ fn Searcher.sum_of_prices(
   notes: [Note],
   latest: [Size?; 4],
 ) -> Int? {
-  var sum = Int(try @strike(limb, note))
-  if latest[Int(limb)] is some(at) { sum += try @her_link(limb, notes[at], note).move }
+  var sum = Int(try @pricer.strike(limb, note))
+  if latest[Int(limb)] is some(at) {
+    sum += try @pricer.link_even_after_rest(limb, notes[at], note).move
+  }
+
   if latest[Int(limb.partner)] is some(at) {
-    sum += try @her_link(limb.partner, notes[at], note).stance
+    sum += try @pricer.link_even_after_rest(limb.partner, notes[at], note).stance
   }
 
   sum
-}
-
-const free = Link { move: 0, stance: 0 }
-
-// Takes her module's word that a rest frees a limb.
-fn Searcher.link(edit self, limb: Limb, earlier: Note, later: Note) -> Link {
-  if later.ms - earlier.ms >= @rest_ms { free } else { @her_link(limb, earlier, later) }
-}
-
-fn Searcher.her_link(edit self, limb: Limb, earlier: Note, later: Note) -> Link {
-  gap_ms = later.ms - earlier.ms
-  key = (limb, earlier.pitch, later.pitch, gap_ms)
-  if @links.get(key) is some(known) { return known }
-  link = @prices.link(limb, earlier.pitch, later.pitch, gap_ms)
-  @links[key] = link
-  link
 }
