@@ -5,8 +5,10 @@ import ./assignment { Stroke, is_priced, keeps_rules, priced }
 import ./body
 import ./chords
 import ./cost { effort, is_better, played_by, plays_every_note, unplayable }
+import ./free_limbs
 import ./music { Limb, Note, Tower }
 import ./old_module { OldModule, Prices }
+import ./pricer { Pricer }
 import ./rules {
   all_keep_rules, beats, each_phrase_improves, unplayable_notes, improves, is_break, is_no_harder,
   is_no_loss, is_phrase, is_playable, loses_at_most, loses_no_more, unplayable_marked,
@@ -238,8 +240,15 @@ fn assign(
     start = end
   }
 
-  is_ruled_out = notes.map(note => searcher.is_ruled_out(note))
-  Plan { notes, split_limbs, split, chosen, is_ruled_out }
+  ruled_out = notes.map(note => is_ruled_out(edit searcher.pricer, note))
+  Plan { notes, split_limbs, split, chosen, is_ruled_out: ruled_out }
+}
+
+// Whether the note is marked for a limb that has a key for it, but that her module keeps from it.
+fn is_ruled_out(edit pricer: Pricer, note: Note) -> Bool {
+  note.marking is some(limb)
+    and pricer.tower.allows(limb, note)
+    and pricer.strike(limb, note) is none
 }
 
 // The phrase's assignment when no limb is spared.
@@ -471,7 +480,13 @@ fn with_free_limbs_used(
   }
 
   if plays_every_note(found) { return found }
-  limbs = searcher.filled_in(notes, found.map(stroke => stroke?.limb), _ => true, spared)
+  limbs = free_limbs.filled_in(
+    edit searcher.pricer,
+    notes,
+    found.map(stroke => stroke?.limb),
+    _ => true,
+    spared,
+  )
   filled = as_searched(edit searcher, prices, tower, notes, limbs)
   if is_better(notes, filled, found, spared) { filled } else { found }
 }
@@ -650,7 +665,12 @@ fn with_room_made(
 
   kept = played(notes, found, :essential)
   limbs = List.filled_by(notes.size, i => kept.get(i))
-  priced(prices, tower, notes, searcher.filled_in(notes, limbs, note => note.is_essential()))
+  priced(
+    prices,
+    tower,
+    notes,
+    free_limbs.filled_in(edit searcher.pricer, notes, limbs, note => note.is_essential()),
+  )
 }
 
 // The limb of each of the group's notes that's played, by its index.

@@ -1,7 +1,6 @@
 import ./arrangement { Arrangement }
 import ./assignment
-import ./old_module { OldModule }
-import ./testing/added_rules { ModuleWithRules, Rule }
+import ./free_limbs
 import ./testing/close_notes { Sample }
 import ./testing/passages
 import ./testing/random_settings
@@ -143,15 +142,6 @@ test "a short passage whose markings clash loses no more notes than it has to" {
   expect found.marked == best.marked and found.all == best.all
 }
 
-test "a note with no limb gets the easiest limb that's free before and after it" {
-  piece = arrangement.read("1 1 C6\n2 1 C6\n2 1.1 C6\n3 1 A4 C5 C6")
-  prices = old_module.prices_for(piece)
-  var searcher = Searcher(prices, piece)
-  limbs =
-    searcher.filled_in(piece.notes, [none, none, :right_hand, none, none, :right_hand], _ => true)
-  expect limbs.map(limb => limb?.label else "-").join(" ") == "RH LH RH LH - RH"
-}
-
 test "where every note is marked, all the room goes to the ways that lose the fewest" {
   passage = """
     tempo 1000
@@ -194,7 +184,8 @@ test "even the narrowest search does as well for the markings and the tune as wh
     prices = old_module.prices_for(piece)
     var searcher = Searcher(prices, piece, width: 1), kept = Map<Size, Limb>()
     nothing = List.filled<Limb?>(piece.notes.size, none)
-    limbs = searcher.filled_in(piece.notes, nothing, note => note.is_essential())
+    limbs =
+      free_limbs.filled_in(edit searcher.pricer, piece.notes, nothing, note => note.is_essential())
     for index, limb in limbs {
       if limb is some(it) { kept[index] = it }
     }
@@ -233,14 +224,6 @@ test "even the narrowest search does as well as its guide" (seed: u64, spared: L
       expect priced_rank(sore, prices, found) <= priced_rank(sore, prices, guide)
     }
   }
-}
-
-test "a note with no limb only gets the spared limb if no other is free" {
-  piece = arrangement.read("1 1 C6\n2 1 C5 C6")
-  prices = old_module.prices_for(piece)
-  var searcher = Searcher(prices, piece)
-  limbs = searcher.filled_in(piece.notes, [none, :left_hand, none], _ => true, spared: :right_hand)
-  expect limbs.map(limb => limb?.label else "-").join(" ") == "LH LH RH"
 }
 
 fn route_of(piece: Arrangement, prices: Prices, limbs: [Limb?]) -> Route? {
@@ -346,26 +329,4 @@ test "a budget is spent in full where every bar is as good a bargain" {
   set_time_limit(120s)
   bars = List.filled_by(100, bar => "{bar} 1 C6\n{bar} 2 G5\n{bar} 3 E5\n{bar} 4 D5")
   expect_best_for_each_budget("tempo 70\n{bars.join("\n")}", :right_hand)
-}
-
-// The limbs that are filled in if the right fist can't strike C7 while the left is on C5.
-fn filled_under_rule(text: Str, given: [Limb?]) -> Text {
-  rule = Rule { place: :stance, limbs: [:right_hand], low: 96, high: 96, earlier: [72] }
-  with OldModule = ModuleWithRules { rules: [rule] } {
-    piece = arrangement.read(text)
-    prices = old_module.prices_for(piece)
-    var searcher = Searcher(prices, piece)
-    searcher.filled_in(piece.notes, given, _ => true).map(limb => limb?.label else "-").join(" ")
-  }
-}
-
-test "a limb is free just if its partner can play every note until the limb's next" {
-  expect filled_under_rule("1 1 C5:LH\n1 1.3 B6\n1 1.6 C7", [none, :right_hand, :right_hand])
-    == "- RH RH"
-  expect filled_under_rule("1 1 C5:LH\n1 1.3 D5\n1 1.6 C7", [none, :left_hand, :right_hand])
-    == "LH LH RH"
-
-  // Here the C5 is only freed once the D5 has been filled in.
-  expect filled_under_rule("1 1 C5:LH\n1 1.3 D5:LH\n1 1.6 C7", [none, none, :right_hand])
-    == "LH LH RH"
 }
