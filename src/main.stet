@@ -7,6 +7,7 @@ import glue
 import io
 import system
 import ./arrangement
+import ./checks
 import ./plan
 import ./report
 
@@ -48,7 +49,7 @@ fn run(options: Options) {
   made = plan.make(piece) catch e {
     reason = match e {
       glue.LibraryError(error) => error.message
-      plan.Contradiction(contradiction) => contradiction.message
+      checks.Contradiction(contradiction) => contradiction.message
     }
 
     fail Failure { exit_code: 1, message: "the Python module failed: {reason}" }

@@ -1,8 +1,9 @@
 // Assigns a whole piece. In each phrase, the search's answer stands only if her module prices it
 // better than the old split, so the promises here don't depend on how well the search does.
 import ./arrangement { Arrangement }
-import ./assignment { Stroke, is_priced, keeps_rules, priced }
+import ./assignment { Stroke, is_priced, keeps_rules }
 import ./body
+import ./checks { priced_as_searched }
 import ./chords
 import ./cost { effort, is_better, played_by, plays_every_note, unplayable }
 import ./free_limbs
@@ -24,9 +25,6 @@ pub data Plan {
   chosen: List<Stroke?>,
   is_ruled_out: List<Bool>,  // her module keeps the limb that it's marked for from its bell
 }
-
-// Her module's answers don't fit together, so the plan can't be trusted.
-pub data Contradiction { message: Text }
 
 // The plan's split has the limbs that her module gave for these notes, at its prices for them.
 spec fn has_old_split(plan: Plan, tower: Tower, notes: [Note]) -> Bool {
@@ -138,7 +136,7 @@ pub fn make(piece: Arrangement, width: Width = search.usual_width) -> Plan {
 
   // Each of those prices was compared with her module's for the stroke, the move and the stance.
   claim if succeeds {
-    any Searcher.find_mispriced(_, notes, limbs, strokes) returned found {
+    any checks.find_mispriced(_, notes, limbs, strokes) returned found {
       found is none
         and notes == piece.notes
         and limbs == result.chosen.map(stroke => stroke?.limb)
@@ -174,39 +172,20 @@ pub fn make(piece: Arrangement, width: Width = search.usual_width) -> Plan {
 
   prices = old_module.prices_for(piece)
   var searcher = Searcher(prices, piece, width)
-  plan = assign(edit searcher, prices, piece.tower, piece.notes, piece.spared)
-
-  // The phrases were priced apart, which is only right if a rest frees every limb, as it should.
-  limbs = plan.chosen.map(stroke => stroke?.limb)
-  whole = priced(prices, piece.tower, piece.notes, limbs)
-  check_sums(edit searcher, piece.notes, limbs, whole)
-  if whole != plan.chosen {
-    fail Contradiction { message: "its prices for the whole piece aren't those for its phrases" }
-  }
-
-  hers = body.adjusted(OldModule.body(), piece.hands, piece.feet)
-  if body.find_impossible(hers, piece.notes, plan.chosen) is some(at) {
-    Note { name, bar, .. } = piece.notes[at]
-    fail Contradiction { message: "it allows {name} in bar {bar}, beyond her reach or speed" }
-  }
-
+  plan = assign(edit searcher, piece.notes, piece.spared)
+  checks.check_whole_piece(edit searcher.pricer, piece.notes, plan.chosen)
+  checks.check_reach_and_speed(piece, plan.chosen)
   plan
 }
 
-fn assign(
-  edit searcher: Searcher,
-  prices: Prices,
-  tower: Tower,
-  notes: [Note],
-  spared: Limb?,
-) -> Plan {
+fn assign(edit searcher: Searcher, notes: [Note], spared: Limb?) -> Plan {
   claim if succeeds {
     result.notes == notes
-      and all_keep_rules(tower, notes, result.chosen)
+      and all_keep_rules(searcher.pricer.tower, notes, result.chosen)
       and is_no_harder(result.chosen, result.split)
   }
 
-  claim if succeeds { has_old_split(result, tower, notes) }
+  claim if succeeds { has_old_split(result, searcher.pricer.tower, notes) }
   claim if succeeds {
     any Prices.rest_ms(_) returned rest_ms {
       each_phrase_improves(notes, rest_ms, result.chosen, result.split, spared)
@@ -216,8 +195,8 @@ fn assign(
   }
 
   split_limbs = OldModule.split(notes.map(note => (note.pitch, note.marking)))
-  split = priced(prices, tower, notes, split_limbs.map(limb => some(limb)))
-  rest_ms = prices.rest_ms()
+  split = searcher.pricer.priced(notes, split_limbs.map(limb => some(limb)))
+  rest_ms = searcher.pricer.prices.rest_ms()
   var chosen = List<Stroke?>(), start = 0
   while start < notes.size {
     // The claims hold of the phrases that are done.
@@ -228,13 +207,13 @@ fn assign(
     invariant sparing_costs_no_phrase_a_note(notes, rest_ms, chosen, split, spared)
 
     // Whichever assignment wins a phrase, it came from `priced`.
-    invariant every i in 0..start { keeps_rules(tower, notes[i], chosen[i]) }
+    invariant every i in 0..start { keeps_rules(searcher.pricer.tower, notes[i], chosen[i]) }
 
     end = phrase_end(notes, start, rest_ms)
     (phrase, its_split) = (notes[start..end], split[start..end])
     chosen.extend(match spared {
-      none => assign_phrase(edit searcher, prices, tower, phrase, its_split)
-      some(limb) => assign_phrase_sparing(edit searcher, prices, tower, phrase, its_split, limb)
+      none => assign_phrase(edit searcher, phrase, its_split)
+      some(limb) => assign_phrase_sparing(edit searcher, phrase, its_split, limb)
     })
 
     start = end
@@ -252,16 +231,11 @@ fn is_ruled_out(edit pricer: Pricer, note: Note) -> Bool {
 }
 
 // The phrase's assignment when no limb is spared.
-fn assign_phrase(
-  edit searcher: Searcher,
-  prices: Prices,
-  tower: Tower,
-  notes: [Note],
-  split: [Stroke?],
-) -> List<Stroke?> {
-  proved require all_keep_rules(tower, notes, split)
+fn assign_phrase(edit searcher: Searcher, notes: [Note], split: [Stroke?]) -> List<Stroke?> {
+  proved require all_keep_rules(searcher.pricer.tower, notes, split)
   claim if succeeds {
-    all_keep_rules(tower, notes, result) and improves(notes, result, split, spared: none)
+    all_keep_rules(searcher.pricer.tower, notes, result)
+      and improves(notes, result, split, spared: none)
   }
 
   claim if succeeds {
@@ -269,13 +243,13 @@ fn assign_phrase(
   }
 
   if notes.all(note => note.role != :tune) {
-    return improved(edit searcher, prices, tower, notes, split, spared: none)
+    return improved(edit searcher, notes, split, spared: none)
   }
 
   // The tune changes which ways the search follows, even where no note has to go. So she starts
   // from the limbs that she'd have had without it.
   plain = chords.without_tune(notes)
-  usual = improved(edit searcher, prices, tower, plain, split, spared: none)
+  usual = improved(edit searcher, plain, split, spared: none)
   if plays_every_note(usual) {
     // Only effort can decide between two that play every note, with a tune or without.
     prove improves(notes, usual, split, spared: none) by {
@@ -290,21 +264,19 @@ fn assign_phrase(
   }
 
   rival = if is_better(notes, usual, split, spared: none) { usual } else { split }
-  improved(edit searcher, prices, tower, notes, rival, spared: none)
+  improved(edit searcher, notes, rival, spared: none)
 }
 
 // Starts from the assignment that she'd have had without sparing the limb, so it costs her no note.
 fn assign_phrase_sparing(
   edit searcher: Searcher,
-  prices: Prices,
-  tower: Tower,
   notes: [Note],
   split: [Stroke?],
   spared: Limb,
 ) -> List<Stroke?> {
-  proved require all_keep_rules(tower, notes, split)
+  proved require all_keep_rules(searcher.pricer.tower, notes, split)
   claim if succeeds {
-    all_keep_rules(tower, notes, result) and improves(notes, result, split, spared)
+    all_keep_rules(searcher.pricer.tower, notes, result) and improves(notes, result, split, spared)
   }
 
   claim if succeeds {
@@ -314,39 +286,38 @@ fn assign_phrase_sparing(
   claim if succeeds { costs_no_note(notes, split, result, spared) }
 
   if notes.all(note => note.role != :tune) {
-    unspared = assign_phrase(edit searcher, prices, tower, notes, split)
-    return with_limb_spared(edit searcher, prices, tower, notes, split, unspared, spared)
+    unspared = assign_phrase(edit searcher, notes, split)
+    return with_limb_spared(edit searcher, notes, split, unspared, spared)
   }
 
   // Here too, naming the tune changes nothing where no note has to go.
   plain = chords.without_tune(notes)
-  plain_unspared = assign_phrase(edit searcher, prices, tower, plain, split)
-  usual = with_limb_spared(edit searcher, prices, tower, plain, split, plain_unspared, spared)
+  plain_unspared = assign_phrase(edit searcher, plain, split)
+  usual = with_limb_spared(edit searcher, plain, split, plain_unspared, spared)
   if plays_every_note(usual) {
     proof rules.roles_are_moot(notes, plain, usual, split, spared)
     proof rules.roles_are_moot(notes, plain, usual, plain_unspared, spared)
     return usual
   }
 
-  unspared = assign_phrase(edit searcher, prices, tower, notes, split)
+  unspared = assign_phrase(edit searcher, notes, split)
   found = if is_better(notes, unspared, usual, spared) { unspared } else { usual }
-  with_limb_spared(edit searcher, prices, tower, notes, split, found, spared)
+  with_limb_spared(edit searcher, notes, split, found, spared)
 }
 
 // Returns the better of `found` and the old split, unless it finds something better than both.
 fn with_limb_spared(
   edit searcher: Searcher,
-  prices: Prices,
-  tower: Tower,
   notes: [Note],
   split: [Stroke?],
   found: [Stroke?],
   spared: Limb,
 ) -> List<Stroke?> {
-  proved require all_keep_rules(tower, notes, split) and all_keep_rules(tower, notes, found)
+  proved require all_keep_rules(searcher.pricer.tower, notes, split)
+    and all_keep_rules(searcher.pricer.tower, notes, found)
   proved require is_no_harder(found, split)
   claim if succeeds {
-    all_keep_rules(tower, notes, result) and improves(notes, result, split, spared)
+    all_keep_rules(searcher.pricer.tower, notes, result) and improves(notes, result, split, spared)
   }
 
   claim if succeeds {
@@ -359,30 +330,31 @@ fn with_limb_spared(
   budget = if plays_every_note(split) { some(effort(split)) } else { none }
   rival = if is_better(notes, found, split, spared) { found } else { split }
   if plays_every_note(rival) {
-    return with_every_note(edit searcher, prices, tower, notes, rival, spared, budget)
+    return with_every_note(edit searcher, notes, rival, spared, budget)
   }
 
-  best = improved(edit searcher, prices, tower, notes, rival, spared)
+  best = improved(edit searcher, notes, rival, spared)
   if not plays_every_note(best) { return best }
 
   // Now and then, this search saves the last note that the other one missed. These limbs then stand
   // whatever tune she names, and a tune may save that note too. So they had better be the best.
   var widest = searcher.widest()
-  with_every_note(edit widest, prices, tower, notes, best, spared, budget)
+  with_every_note(edit widest, notes, best, spared, budget)
 }
 
 // `rival` plays every note, within the budget. This returns it unless it finds something better.
 fn with_every_note(
   edit searcher: Searcher,
-  prices: Prices,
-  tower: Tower,
   notes: [Note],
   rival: [Stroke?],
   spared: Limb,
   budget: Int?,
 ) -> List<Stroke?> {
-  proved require all_keep_rules(tower, notes, rival) and is_playable(rival)
-  claim if succeeds { all_keep_rules(tower, notes, result) and is_playable(result) }
+  proved require all_keep_rules(searcher.pricer.tower, notes, rival) and is_playable(rival)
+  claim if succeeds {
+    all_keep_rules(searcher.pricer.tower, notes, result) and is_playable(result)
+  }
+
   claim if succeeds {
     result == rival
       or (beats(notes, result, rival, spared)
@@ -392,7 +364,7 @@ fn with_every_note(
   limbs = rival.map(stroke => stroke?.limb)
   known = Route { limbs, by_spared: played_by(spared, rival), effort: effort(rival) }
   route = searcher.most_sparing(notes, spared, known, budget)
-  searched = as_searched(edit searcher, prices, tower, notes, route.limbs)
+  searched = priced_as_searched(edit searcher.pricer, notes, route.limbs)
   if budget is some(most) and effort(searched) > most { return rival }
   if is_better(notes, searched, rival, spared) { searched } else { rival }
 }
@@ -400,16 +372,14 @@ fn with_every_note(
 // Searches the phrase, and returns `rival` unless it finds something better.
 fn improved(
   edit searcher: Searcher,
-  prices: Prices,
-  tower: Tower,
   notes: [Note],
   rival: [Stroke?],
   spared: Limb?,
 ) -> List<Stroke?> {
-  proved require all_keep_rules(tower, notes, rival)
+  proved require all_keep_rules(searcher.pricer.tower, notes, rival)
   proved require spared is none or not is_playable(rival)
   claim if succeeds {
-    all_keep_rules(tower, notes, result) and improves(notes, result, rival, spared)
+    all_keep_rules(searcher.pricer.tower, notes, result) and improves(notes, result, rival, spared)
   }
 
   claim if succeeds {
@@ -420,63 +390,59 @@ fn improved(
   rival_limbs = rival.map(stroke => stroke?.limb)
   guide = if spared is none { none } else { some(rival_limbs[..]) }
   limbs = searcher.limbs_for(notes, spared: spared, guide: guide)
-  searched = as_searched(edit searcher, prices, tower, notes, limbs)
+  searched = priced_as_searched(edit searcher.pricer, notes, limbs)
   best = if is_better(notes, searched, rival, spared) { searched } else { rival }
 
   // An unmarked note can only be to blame if there is one, and a marked note or a tune note is
   // unplayable.
   if unplayable(notes, best).essentials() == (0, 0) or notes.all(note => note.marking is not none) {
-    return with_notes_saved(edit searcher, prices, tower, notes, best, spared)
+    return with_notes_saved(edit searcher, notes, best, spared)
   }
 
-  var alone = by_itself(edit searcher, prices, tower, notes, :marked, spared)
+  var alone = by_itself(edit searcher, notes, :marked, spared)
   if notes.any(note => note.role == :tune) and not notes.all(note => note.is_essential()) {
-    with_tune = by_itself(edit searcher, prices, tower, notes, :essential, spared)
+    with_tune = by_itself(edit searcher, notes, :essential, spared)
     if is_better(notes, with_tune, alone, spared) { alone = with_tune }
   }
 
-  saved = with_essentials_saved(edit searcher, prices, tower, notes, best, alone, spared)
-  with_notes_saved(edit searcher, prices, tower, notes, saved, spared)
+  saved = with_essentials_saved(edit searcher, notes, best, alone, spared)
+  with_notes_saved(edit searcher, notes, saved, spared)
 }
 
 // If a note is still unplayable once the free limbs are used, this searches again with foresight.
 fn with_notes_saved(
   edit searcher: Searcher,
-  prices: Prices,
-  tower: Tower,
   notes: [Note],
   found: [Stroke?],
   spared: Limb?,
 ) -> List<Stroke?> {
-  proved require all_keep_rules(tower, notes, found)
+  proved require all_keep_rules(searcher.pricer.tower, notes, found)
   claim if succeeds {
-    all_keep_rules(tower, notes, result) and improves(notes, result, found, spared)
+    all_keep_rules(searcher.pricer.tower, notes, result) and improves(notes, result, found, spared)
   }
 
-  filled = with_free_limbs_used(edit searcher, prices, tower, notes, found, spared)
+  filled = with_free_limbs_used(edit searcher, notes, found, spared)
   if plays_every_note(filled) { return filled }
 
   limbs = searcher.with_foresight(notes, spared)
-  searched = as_searched(edit searcher, prices, tower, notes, limbs)
+  searched = priced_as_searched(edit searcher.pricer, notes, limbs)
   if not is_better(notes, searched, filled, spared) { return filled }
 
   // In a long phrase, even that search can leave room for a note.
-  saved = with_essentials_saved(edit searcher, prices, tower, notes, searched, filled, spared)
-  with_free_limbs_used(edit searcher, prices, tower, notes, saved, spared)
+  saved = with_essentials_saved(edit searcher, notes, searched, filled, spared)
+  with_free_limbs_used(edit searcher, notes, saved, spared)
 }
 
 // Whatever the search has missed, no note stays unplayable while a limb is free for it.
 fn with_free_limbs_used(
   edit searcher: Searcher,
-  prices: Prices,
-  tower: Tower,
   notes: [Note],
   found: [Stroke?],
   spared: Limb?,
 ) -> List<Stroke?> {
-  proved require all_keep_rules(tower, notes, found)
+  proved require all_keep_rules(searcher.pricer.tower, notes, found)
   claim if succeeds {
-    all_keep_rules(tower, notes, result) and improves(notes, result, found, spared)
+    all_keep_rules(searcher.pricer.tower, notes, result) and improves(notes, result, found, spared)
   }
 
   if plays_every_note(found) { return found }
@@ -487,47 +453,8 @@ fn with_free_limbs_used(
     _ => true,
     spared,
   )
-  filled = as_searched(edit searcher, prices, tower, notes, limbs)
+  filled = priced_as_searched(edit searcher.pricer, notes, limbs)
   if is_better(notes, filled, found, spared) { filled } else { found }
-}
-
-// Has her module price limbs that a search found playable. If it disagrees, it has a rule that the
-// search can't see, and calling the note unplayable would hide that another limb may be free for
-// it.
-fn as_searched(
-  edit searcher: Searcher,
-  prices: Prices,
-  tower: Tower,
-  notes: [Note],
-  limbs: [Limb?],
-) -> List<Stroke?> {
-  require limbs.size == notes.size
-  claim if succeeds { all_keep_rules(tower, notes, result) }
-  claim if succeeds {
-    every i in 0..notes.size { result[i]?.limb == limbs[i] }
-  }
-
-  strokes = priced(prices, tower, notes, limbs)
-  check_sums(edit searcher, notes, limbs, strokes)
-  for index, note in notes {
-    if strokes[index]?.limb != limbs[index] {
-      fail Contradiction {
-        message: "it rules out {note.name} in bar {note.bar} for a move or a stance after a rest, "
-          + "which should free every limb",
-      }
-    }
-  }
-
-  strokes
-}
-
-fn check_sums(edit searcher: Searcher, notes: [Note], limbs: [Limb?], strokes: [Stroke?]) {
-  at = searcher.find_mispriced(notes, limbs, strokes) else return
-  Note { name, bar, .. } = notes[at]
-  fail Contradiction {
-    message: "its whole price for {name} in bar {bar} isn't the sum of its prices for the stroke, "
-      + "the move and the stance, and a rule belongs in one of those three prices",
-  }
 }
 
 // Some of a phrase's notes, which the others mustn't crowd out.
@@ -541,15 +468,8 @@ fn Group.has(self, note: Note) -> Bool {
 }
 
 // Leaves out the other notes, and assigns the group as if it were the whole piece.
-fn by_itself(
-  edit searcher: Searcher,
-  prices: Prices,
-  tower: Tower,
-  notes: [Note],
-  group: Group,
-  spared: Limb?,
-) -> List<Stroke?> {
-  claim if succeeds { all_keep_rules(tower, notes, result) }
+fn by_itself(edit searcher: Searcher, notes: [Note], group: Group, spared: Limb?) -> List<Stroke?> {
+  claim if succeeds { all_keep_rules(searcher.pricer.tower, notes, result) }
   claim if succeeds {
     kept = notes.filter(note => group.has(note))
     any assign(notes: fewer, spared: same) returned alone {
@@ -565,9 +485,9 @@ fn by_itself(
   }
 
   // Among fewer notes, others may be the tune or be doubles.
-  fewer = chords.with_roles(tower, notes.filter(note => group.has(note)))
-  alone = assign(edit searcher, prices, tower, fewer, spared)
-  among_others(tower, notes, group, alone.chosen)
+  fewer = chords.with_roles(searcher.pricer.tower, notes.filter(note => group.has(note)))
+  alone = assign(edit searcher, fewer, spared)
+  among_others(searcher.pricer.tower, notes, group, alone.chosen)
 }
 
 // Puts the group's strokes in their places, and leaves out the other notes.
@@ -616,61 +536,51 @@ fn among_others(tower: Tower, notes: [Note], group: Group, given: [Stroke?]) -> 
 // for as long as leaving out lesser notes would save one, this searches again and holds on to it.
 fn with_essentials_saved(
   edit searcher: Searcher,
-  prices: Prices,
-  tower: Tower,
   notes: [Note],
   found: [Stroke?],
   alone: [Stroke?],
   spared: Limb?,
 ) -> List<Stroke?> {
-  proved require all_keep_rules(tower, notes, found) and all_keep_rules(tower, notes, alone)
-  claim if succeeds { all_keep_rules(tower, notes, result) }
+  proved require all_keep_rules(searcher.pricer.tower, notes, found)
+    and all_keep_rules(searcher.pricer.tower, notes, alone)
+  claim if succeeds { all_keep_rules(searcher.pricer.tower, notes, result) }
   claim if succeeds { loses_no_more(notes, result, alone) }
   claim if succeeds { result == found or not loses_no_more(notes, found, result) }
 
   // `bare` leaves out all the accompaniment that she didn't mark.
   var best = copy found, bare = copy alone
   loop {
-    invariant all_keep_rules(tower, notes, best) and all_keep_rules(tower, notes, bare)
+    invariant all_keep_rules(searcher.pricer.tower, notes, best)
+      and all_keep_rules(searcher.pricer.tower, notes, bare)
     invariant loses_no_more(notes, bare, alone)
     invariant best == found or not loses_no_more(notes, found, best)
 
     if unplayable(notes, bare).essentials() < unplayable(notes, best).essentials() {
       limbs = searcher.limbs_for(notes, kept: played(notes, bare, :essential), spared: spared)
-      searched = as_searched(edit searcher, prices, tower, notes, limbs)
+      searched = priced_as_searched(edit searcher.pricer, notes, limbs)
       best = if is_better(notes, searched, bare, spared) { searched } else { bare }
     }
 
-    bare = with_room_made(edit searcher, prices, tower, notes, best)
+    bare = with_room_made(edit searcher, notes, best)
     if unplayable(notes, bare).essentials() >= unplayable(notes, best).essentials() { return best }
   }
 }
 
 // The marked notes that are played, and any others that fit in among them. If none does, the same
 // for the marked notes and the tune together.
-fn with_room_made(
-  edit searcher: Searcher,
-  prices: Prices,
-  tower: Tower,
-  notes: [Note],
-  found: [Stroke?],
-) -> List<Stroke?> {
+fn with_room_made(edit searcher: Searcher, notes: [Note], found: [Stroke?]) -> List<Stroke?> {
   proved require found.size == notes.size
-  claim if succeeds { all_keep_rules(tower, notes, result) }
+  claim if succeeds { all_keep_rules(searcher.pricer.tower, notes, result) }
 
-  marked =
-    priced(prices, tower, notes, searcher.safe_markings(notes, played(notes, found, :marked)))
+  markings = searcher.safe_markings(notes, played(notes, found, :marked))
+  marked = searcher.pricer.priced(notes, markings)
   before = unplayable(notes, found)
   if unplayable(notes, marked).marked < before.marked or before.tune == 0 { return marked }
 
   kept = played(notes, found, :essential)
   limbs = List.filled_by(notes.size, i => kept.get(i))
-  priced(
-    prices,
-    tower,
-    notes,
-    free_limbs.filled_in(edit searcher.pricer, notes, limbs, note => note.is_essential()),
-  )
+  filled = free_limbs.filled_in(edit searcher.pricer, notes, limbs, note => note.is_essential())
+  searcher.pricer.priced(notes, filled)
 }
 
 // The limb of each of the group's notes that's played, by its index.

@@ -1,3 +1,4 @@
+import ./assignment { priced }
 import ./testing/added_rules { ModuleWithRules, Place }
 import ./testing/close_notes { Sample }
 import ./testing/passages
@@ -526,7 +527,7 @@ test "with rules anywhere, she gets no answer, or one in her three prices that l
   piece = ruled_piece(seed, spared)
   hers = added_rules.draw(seed, Place.all, may_outlast_rest: true)
   plan = with OldModule = hers {
-    make(piece, width) catch Contradiction(_) { return }
+    make(piece, width) catch checks.Contradiction(_) { return }
   }
 
   with OldModule = hers { expect_no_free_limb(piece, plan) }

@@ -1,5 +1,6 @@
-// Her module's three prices for the notes of one piece. It remembers them, so that Python is asked
-// for each just once.
+// Her module's prices for the notes of one piece. It remembers those for a stroke, a move and a
+// stance, so that Python is asked for each just once.
+import ./assignment { Stroke }
 import ./music { Limb, Note, Pitch, Tower }
 import ./old_module { Effort, Link, Prices }
 
@@ -16,6 +17,11 @@ pub type Pricer {
 
 pub fn Pricer.new(prices: Prices, tower: Tower) -> Pricer {
   Pricer { prices, tower, rest_ms: prices.rest_ms() }
+}
+
+// Has her module price the limbs as a whole, which isn't remembered.
+pub fn Pricer.priced(self, notes: [Note], limbs: [Limb?]) -> List<Stroke?> {
+  assignment.priced(@prices, @tower, notes, limbs)
 }
 
 // The price of the stroke itself, or none if the tower, her marking or her module rules it out.

@@ -5,7 +5,6 @@
 part foresight, sparing
 
 import ./arrangement { Arrangement }
-import ./assignment { Stroke }
 import ./cost { Cost, Unplayable }
 import ./music { Limb, Note }
 import ./old_module { Effort, Prices }
@@ -248,43 +247,4 @@ fn Searcher.spoiled(edit self, limb: Limb, note: Note, notes: [Note], next: [Siz
   }
 
   none
-}
-
-// `strokes` has her module's whole prices for the limbs. Returns the index of a note for which that
-// isn't the sum of the three prices that the search goes by, if there is one.
-pub fn Searcher.find_mispriced(
-  edit self,
-  notes: [Note],
-  limbs: [Limb?],
-  strokes: [Stroke?],
-) -> Size? {
-  var latest: [Size?; 4] = [none; 4]
-  for index, note in notes {
-    limb = limbs[index] else continue
-    whole = strokes[index].map(stroke => Int(stroke.effort))
-    if whole != @sum_of_prices(limb, note, notes, latest) { return index }
-    if whole is not none { latest[Int(limb)] = index }
-  }
-
-  none
-}
-
-// `latest` has the index of each limb's note before this one.
-fn Searcher.sum_of_prices(
-  edit self,
-  limb: Limb,
-  note: Note,
-  notes: [Note],
-  latest: [Size?; 4],
-) -> Int? {
-  var sum = Int(try @pricer.strike(limb, note))
-  if latest[Int(limb)] is some(at) {
-    sum += try @pricer.link_even_after_rest(limb, notes[at], note).move
-  }
-
-  if latest[Int(limb.partner)] is some(at) {
-    sum += try @pricer.link_even_after_rest(limb.partner, notes[at], note).stance
-  }
-
-  sum
 }
