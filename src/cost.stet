@@ -12,15 +12,7 @@ pub data Unplayable {
   undoubled: u32 = 0,  // those that aren't doubles
 }
 
-// Compared in this order, so no saving in effort is worth an unplayable note.
-pub data Cost {
-  unplayable: Unplayable = Unplayable {},
-  by_spared: u32 = 0,  // the notes that the spared limb plays
-  effort: Int = 0,
-}
-
 pub Unplayable is Ordered
-pub Cost is Ordered
 
 pub fn Unplayable.with_note(self, note: Note) -> Unplayable {
   Unplayable {
@@ -42,6 +34,19 @@ pub fn Unplayable.plus(self, other: Unplayable) -> Unplayable {
 
 // The first two counts, for the marked notes and the tune.
 pub fn Unplayable.essentials(self) -> (u32, u32) { (@marked, @tune) }
+
+pub data Cost {
+  unplayable: Unplayable = Unplayable {},
+  by_spared: u32 = 0,  // the notes that the spared limb plays
+  effort: Int = 0,
+}
+
+// Costs compare by this, so no saving in effort is worth an unplayable note. The search sorts one
+// flat tuple a few percent faster than a record within a record.
+pub fn Cost.order(self) -> (u32, u32, u32, u32, u32, Int) {
+  Unplayable { marked, tune, all, undoubled } = @unplayable
+  (marked, tune, all, undoubled, @by_spared, @effort)
+}
 
 pub fn Cost.with_unplayable(self, note: Note) -> Cost {
   Cost { ..self, unplayable: @unplayable.with_note(note) }
@@ -81,7 +86,7 @@ pub fn is_better(notes: [Note], strokes: [Stroke?], rival: [Stroke?], spared: Li
   claim result == rules.beats(notes, strokes, rival, spared)
   claim if result and spared is none { rules.is_no_harder(strokes, rival) }
 
-  total(notes, strokes, spared) < total(notes, rival, spared)
+  total(notes, strokes, spared).order() < total(notes, rival, spared).order()
 }
 
 fn total(notes: [Note], strokes: [Stroke?], spared: Limb?) -> Cost {

@@ -36,7 +36,7 @@ pub fn Searcher.with_foresight(edit self, notes: [Note], spared: Limb?) -> List<
       if least is some(it) and it < counts { return }
       if least != counts { best.clear() }
       least = counts
-      keep_if_best(edit best, way)
+      keep_if_best(edit best, way.position, way, is_cheaper)
     })
 
     ways = best.values().sorted_by(way => (way.cost.by_spared, way.cost.effort))
@@ -61,7 +61,7 @@ fn Way.unplayable_in_all(self, index: Size, endings: [Ending]) -> Unplayable {
 
 // The endings that may follow each note, from the last note back to the first.
 fn Searcher.endings(edit self, notes: [Note], options: [List<Option>]) -> List<List<Ending>> {
-  room = if notes.size <= short_phrase { most_width } else { min(@width, most_endings) }
+  room = if notes.size <= short_phrase { none } else { some(min(@width, most_endings)) }
   var all = List<List<Ending>>()
   var ahead: List<Ending> = [Ending { unplayable: Unplayable {}, barred: [0; 4] }]
   for index, note in reverse notes {
@@ -110,12 +110,13 @@ fn Searcher.in_the_way(edit self, limb: Limb, notes: [Note], options: [List<Opti
 }
 
 // Best first, without the endings that lose no fewer notes than another and bar all that it bars.
-// The last bars nothing, whether there's room or not, so that every way has an ending.
-fn worth_keeping(take endings: List<Ending>, room: Int) -> List<Ending> {
+// If `room` is none, there's no limit. The last bars nothing, whether there's room for it or
+// not, so that every way has an ending.
+fn worth_keeping(take endings: List<Ending>, room: Int?) -> List<Ending> {
   endings.sort_by(it => (it.unplayable, it.barred.sum(notes => notes.count_ones())))
   var kept = List<Ending>()
   for ending in endings {
-    if kept.size >= room and ending.barred != [0; 4] { continue }
+    if room is some(most) and kept.size >= most and ending.barred != [0; 4] { continue }
     allowed = all_but(ending.barred)
     if kept.all(it => overlap(it.barred, allowed)) { kept.push(ending) }
   }

@@ -30,14 +30,25 @@ pub fn Pricer.strike(edit self, limb: Limb, note: Note) -> Effort? {
   @strikes.get_or_insert_by((limb, note.pitch), () => @prices.strike(limb, note.pitch))
 }
 
-// For choosing limbs. It takes her module's word that a rest frees a limb, and doesn't ask.
-pub fn Pricer.link_free_after_rest(edit self, limb: Limb, earlier: Note, later: Note) -> Link {
+// For choosing limbs. It takes her module's word that a rest frees a limb, and doesn't ask. Both
+// links are inlined, since the search wants four of them for every way that it follows.
+pub inline fn Pricer.link_free_after_rest(
+  edit self,
+  limb: Limb,
+  earlier: Note,
+  later: Note,
+) -> Link {
   if later.ms - earlier.ms >= @rest_ms { return free }
   @link_even_after_rest(limb, earlier, later)
 }
 
 // For checking her module. It's the module's own answer, however long the limb has rested.
-pub fn Pricer.link_even_after_rest(edit self, limb: Limb, earlier: Note, later: Note) -> Link {
+pub inline fn Pricer.link_even_after_rest(
+  edit self,
+  limb: Limb,
+  earlier: Note,
+  later: Note,
+) -> Link {
   gap_ms = later.ms - earlier.ms
   key = (limb, earlier.pitch, later.pitch, gap_ms)
   if @links.get(key) is some(known) { return known }

@@ -11,9 +11,9 @@ import ./old_module { Effort, Prices }
 import ./pricer { Pricer, free }
 
 // How many positions are followed from one note to the next.
-pub type Width = Int where 1 <= it <= 65_536
+pub type Width = Int where 1 <= it <= most_width
 pub const usual_width = 1000
-const most_width = 65_536
+const most_width = 65_536  // as many as a Step can point back to
 
 // A search that's wider than usual follows at most this many positions, over all the notes of the
 // piece. That takes a few seconds, and tens of megabytes.
@@ -155,7 +155,7 @@ fn Searcher.continue_each(edit self, ways: [Way], notes: [Note], turn: Turn, off
 // The best ways through the notes up to and including the turn's. The first has the best outlook.
 fn Searcher.extended(edit self, ways: [Way], notes: [Note], turn: Turn) -> List<Way> {
   var best = Map<Position, Way>()
-  @continue_each(ways, notes, turn, way => keep_if_best(edit best, way))
+  @continue_each(ways, notes, turn, way => keep_if_best(edit best, way.position, way, is_cheaper))
   var extended = ranked(best.values(), notes)
 
   // A safe way leads on to another, so it's enough to save half the room for them. Only an odd rule
@@ -182,7 +182,7 @@ fn narrow(edit ways: List<Way>, width: Width) {
 // clash, so they don't get all the room. For every four of them, one is followed of those that lose
 // the next fewest, and so on.
 fn ranked(take ways: List<Way>, notes: [Note]) -> List<Way> {
-  ways.sort_by(way => way.outlook(notes))
+  ways.sort_by(way => way.outlook(notes).order())
 
   // The sharing is for the sake of unmarked notes, so marked notes by themselves never pay for it.
   if ways.all(way => way.cost.unplayable.all == way.cost.unplayable.marked) { return ways }
@@ -202,16 +202,24 @@ fn Way.outlook(self, notes: [Note]) -> Cost {
   if @spoiled is some(index) { @cost.with_unplayable(notes[index]) } else { @cost }
 }
 
-fn keep_if_best(edit best: Map<Position, Way>, way: Way) {
-  edit rival = best.get_or_insert(way.position, way)
+// Of the ways that have one key, and so the same future, only the best is kept.
+fn keep_if_best<K: Key + Plain>(
+  edit best: Map<K, Way>,
+  key: K,
+  way: Way,
+  is_better: fn(Way, Way) -> Bool,
+) {
+  edit rival = best.get_or_insert(key, way)
 
-  // The cheaper way has the same future, and is no worse for the marked notes and then the tune, so
-  // it's safe if either is. The same goes for being guided.
+  // The better way is no worse for the marked notes and then the tune, so it's safe if either is.
+  // The same goes for being guided.
   (is_safe, is_guided) = (way.is_safe or rival.is_safe, way.is_guided or rival.is_guided)
-  if way.cost < rival.cost { rival = way }
+  if is_better(way, rival) { rival = way }
   rival.is_safe = is_safe
   rival.is_guided = is_guided
 }
+
+fn is_cheaper(way: Way, rival: Way) -> Bool { way.cost.order() < rival.cost.order() }
 
 // The limbs that may have each note.
 fn Searcher.options(edit self, notes: [Note], kept: Map<Size, Limb>) -> List<List<Option>> {

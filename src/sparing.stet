@@ -93,7 +93,7 @@ fn Searcher.nearest(
   budget: Int,
 ) -> Route {
   (ways, steps) = @walk(notes, options, spared, guide, rate, aims)
-  last = ways.find_min_by(way => (way.cost.effort > budget, way.cost)) else return guide
+  last = ways.find_min_by(way => (way.cost.effort > budget, way.cost.order())) else return guide
   route(ways, steps, last)
 }
 
@@ -126,10 +126,8 @@ fn Searcher.walk(
         if (counts[index] - count).abs() > leeway and not way.is_guided { return }
       }
 
-      edit rival = best.get_or_insert((way.position, count), way)
-      is_guided = way.is_guided or rival.is_guided
-      if way.weighed(rate) < rival.weighed(rate) { rival = way }
-      rival.is_guided = is_guided
+      key = (way.position, count)
+      keep_if_best(edit best, key, way, (new, rival) => new.weighed(rate) < rival.weighed(rate))
     })
 
     ways = best.values().sorted_by(way => way.weighed(rate))
