@@ -83,7 +83,7 @@ spec fn each_phrase_puts_essentials_first(
 // The phrase was also assigned with no limb spared, and sparing one lost nothing against that. If
 // no note is unplayable, that may have been without its tune.
 spec fn costs_no_note(notes: [Note], split: [Stroke?], chosen: [Stroke?], spared: Limb) -> Bool {
-  any assign_phrase(notes: asked, split: same) returned unspared {
+  any assign_unspared(notes: asked, split: same) returned unspared {
     (asked == notes or (is_playable(chosen) and asked == chords.without_tune(notes)))
       and same == split
       and is_no_loss(notes, chosen, unspared, spared)
@@ -212,8 +212,8 @@ fn assign(edit searcher: Searcher, notes: [Note], spared: Limb?) -> Plan {
     end = phrase_end(notes, start, rest_ms)
     (phrase, its_split) = (notes[start..end], split[start..end])
     chosen.extend(match spared {
-      none => assign_phrase(edit searcher, phrase, its_split)
-      some(limb) => assign_phrase_sparing(edit searcher, phrase, its_split, limb)
+      none => assign_unspared(edit searcher, phrase, its_split)
+      some(limb) => assign_sparing(edit searcher, phrase, its_split, limb)
     })
 
     start = end
@@ -231,7 +231,7 @@ fn is_ruled_out(edit pricer: Pricer, note: Note) -> Bool {
 }
 
 // The phrase's assignment when no limb is spared.
-fn assign_phrase(edit searcher: Searcher, notes: [Note], split: [Stroke?]) -> List<Stroke?> {
+fn assign_unspared(edit searcher: Searcher, notes: [Note], split: [Stroke?]) -> List<Stroke?> {
   proved require all_keep_rules(searcher.pricer.tower, notes, split)
   claim if succeeds {
     all_keep_rules(searcher.pricer.tower, notes, result)
@@ -243,13 +243,13 @@ fn assign_phrase(edit searcher: Searcher, notes: [Note], split: [Stroke?]) -> Li
   }
 
   if notes.all(note => note.role != :tune) {
-    return improved(edit searcher, notes, split, spared: none)
+    return search_in_stages(edit searcher, notes, split, spared: none)
   }
 
   // The tune changes which ways the search follows, even where no note has to go. So she starts
   // from the limbs that she'd have had without it.
   plain = chords.without_tune(notes)
-  usual = improved(edit searcher, plain, split, spared: none)
+  usual = search_in_stages(edit searcher, plain, split, spared: none)
   if plays_every_note(usual) {
     // Only effort can decide between two that play every note, with a tune or without.
     prove improves(notes, usual, split, spared: none) by {
@@ -264,11 +264,11 @@ fn assign_phrase(edit searcher: Searcher, notes: [Note], split: [Stroke?]) -> Li
   }
 
   rival = if is_better(notes, usual, split, spared: none) { usual } else { split }
-  improved(edit searcher, notes, rival, spared: none)
+  search_in_stages(edit searcher, notes, rival, spared: none)
 }
 
 // Starts from the assignment that she'd have had without sparing the limb, so it costs her no note.
-fn assign_phrase_sparing(
+fn assign_sparing(
   edit searcher: Searcher,
   notes: [Note],
   split: [Stroke?],
@@ -286,27 +286,27 @@ fn assign_phrase_sparing(
   claim if succeeds { costs_no_note(notes, split, result, spared) }
 
   if notes.all(note => note.role != :tune) {
-    unspared = assign_phrase(edit searcher, notes, split)
-    return with_limb_spared(edit searcher, notes, split, unspared, spared)
+    unspared = assign_unspared(edit searcher, notes, split)
+    return spare_limb(edit searcher, notes, split, unspared, spared)
   }
 
   // Here too, naming the tune changes nothing where no note has to go.
   plain = chords.without_tune(notes)
-  plain_unspared = assign_phrase(edit searcher, plain, split)
-  usual = with_limb_spared(edit searcher, plain, split, plain_unspared, spared)
+  plain_unspared = assign_unspared(edit searcher, plain, split)
+  usual = spare_limb(edit searcher, plain, split, plain_unspared, spared)
   if plays_every_note(usual) {
     proof rules.roles_are_moot(notes, plain, usual, split, spared)
     proof rules.roles_are_moot(notes, plain, usual, plain_unspared, spared)
     return usual
   }
 
-  unspared = assign_phrase(edit searcher, notes, split)
+  unspared = assign_unspared(edit searcher, notes, split)
   found = if is_better(notes, unspared, usual, spared) { unspared } else { usual }
-  with_limb_spared(edit searcher, notes, split, found, spared)
+  spare_limb(edit searcher, notes, split, found, spared)
 }
 
 // Returns the better of `found` and the old split, unless it finds something better than both.
-fn with_limb_spared(
+fn spare_limb(
   edit searcher: Searcher,
   notes: [Note],
   split: [Stroke?],
@@ -330,20 +330,22 @@ fn with_limb_spared(
   budget = if plays_every_note(split) { some(effort(split)) } else { none }
   rival = if is_better(notes, found, split, spared) { found } else { split }
   if plays_every_note(rival) {
-    return with_every_note(edit searcher, notes, rival, spared, budget)
+    return spare_within_budget(edit searcher, notes, rival, spared, budget)
   }
 
-  best = improved(edit searcher, notes, rival, spared)
+  best = search_in_stages(edit searcher, notes, rival, spared)
   if not plays_every_note(best) { return best }
 
-  // Now and then, this search saves the last note that the other one missed. These limbs then stand
-  // whatever tune she names, and a tune may save that note too. So they had better be the best.
+  // Sparing the limb has happened to save the last unplayable note, so `assign_sparing` will keep
+  // this answer whatever tune she names. But the tune may save that note without `spare` too, and
+  // then she mustn't find that the limb plays more for being spared. The two answers are never
+  // compared, so this one is searched for as widely as there's time for.
   var widest = searcher.widest()
-  with_every_note(edit widest, notes, best, spared, budget)
+  spare_within_budget(edit widest, notes, best, spared, budget)
 }
 
 // `rival` plays every note, within the budget. This returns it unless it finds something better.
-fn with_every_note(
+fn spare_within_budget(
   edit searcher: Searcher,
   notes: [Note],
   rival: [Stroke?],
@@ -364,13 +366,12 @@ fn with_every_note(
   limbs = rival.map(stroke => stroke?.limb)
   known = Route { limbs, by_spared: played_by(spared, rival), effort: effort(rival) }
   route = searcher.most_sparing(notes, spared, known, budget)
-  searched = priced_as_searched(edit searcher.pricer, notes, route.limbs)
-  if budget is some(most) and effort(searched) > most { return rival }
-  if is_better(notes, searched, rival, spared) { searched } else { rival }
+  best = keep_if_better(edit searcher, notes, route.limbs, rival, spared)
+  if budget is some(most) and effort(best) > most { rival } else { best }
 }
 
-// Searches the phrase, and returns `rival` unless it finds something better.
-fn improved(
+// Returns `rival` unless a stage finds something better.
+fn search_in_stages(
   edit searcher: Searcher,
   notes: [Note],
   rival: [Stroke?],
@@ -386,55 +387,59 @@ fn improved(
     puts_marked_first(notes, result, spared) and puts_tune_first(notes, result, spared)
   }
 
+  searched = search_once(edit searcher, notes, rival, spared)
+  protected = put_essentials_first(edit searcher, notes, searched, spared)
+  filled = use_free_limbs(edit searcher, notes, protected, spared)
+  search_with_foresight(edit searcher, notes, filled, spared)
+}
+
+fn search_once(
+  edit searcher: Searcher,
+  notes: [Note],
+  rival: [Stroke?],
+  spared: Limb?,
+) -> List<Stroke?> {
+  proved require all_keep_rules(searcher.pricer.tower, notes, rival)
+  proved require spared is none or not is_playable(rival)
+  claim if succeeds {
+    all_keep_rules(searcher.pricer.tower, notes, result) and improves(notes, result, rival, spared)
+  }
+
   // Where a limb is spared, the rival has already been searched for, and is hard to match unguided.
   rival_limbs = rival.map(stroke => stroke?.limb)
   guide = if spared is none { none } else { some(rival_limbs[..]) }
   limbs = searcher.limbs_for(notes, spared: spared, guide: guide)
-  searched = priced_as_searched(edit searcher.pricer, notes, limbs)
-  best = if is_better(notes, searched, rival, spared) { searched } else { rival }
-
-  // An unmarked note can only be to blame if there is one, and a marked note or a tune note is
-  // unplayable.
-  if unplayable(notes, best).essentials() == (0, 0) or notes.all(note => note.marking is not none) {
-    return with_notes_saved(edit searcher, notes, best, spared)
-  }
-
-  var alone = by_itself(edit searcher, notes, :marked, spared)
-  if notes.any(note => note.role == :tune) and not notes.all(note => note.is_essential()) {
-    with_tune = by_itself(edit searcher, notes, :essential, spared)
-    if is_better(notes, with_tune, alone, spared) { alone = with_tune }
-  }
-
-  saved = with_essentials_saved(edit searcher, notes, best, alone, spared)
-  with_notes_saved(edit searcher, notes, saved, spared)
+  keep_if_better(edit searcher, notes, limbs, rival, spared)
 }
 
-// If a note is still unplayable once the free limbs are used, this searches again with foresight.
-fn with_notes_saved(
+// Whatever the search has missed, no marked note or tune note gives way to a lesser one. The
+// claims for that are on `search_in_stages`, since they compare its final answer with these trials.
+fn put_essentials_first(
   edit searcher: Searcher,
   notes: [Note],
   found: [Stroke?],
   spared: Limb?,
 ) -> List<Stroke?> {
   proved require all_keep_rules(searcher.pricer.tower, notes, found)
-  claim if succeeds {
-    all_keep_rules(searcher.pricer.tower, notes, result) and improves(notes, result, found, spared)
+
+  // An unmarked note can only be to blame if there is one, and a marked note or a tune note is
+  // unplayable.
+  if unplayable(notes, found).essentials() == (0, 0)
+      or notes.all(note => note.marking is not none) {
+    return found
   }
 
-  filled = with_free_limbs_used(edit searcher, notes, found, spared)
-  if plays_every_note(filled) { return filled }
+  var alone = trial_of(edit searcher, notes, :marked, spared)
+  if notes.any(note => note.role == :tune) and not notes.all(note => note.is_essential()) {
+    with_tune = trial_of(edit searcher, notes, :essential, spared)
+    if is_better(notes, with_tune, alone, spared) { alone = with_tune }
+  }
 
-  limbs = searcher.with_foresight(notes, spared)
-  searched = priced_as_searched(edit searcher.pricer, notes, limbs)
-  if not is_better(notes, searched, filled, spared) { return filled }
-
-  // In a long phrase, even that search can leave room for a note.
-  saved = with_essentials_saved(edit searcher, notes, searched, filled, spared)
-  with_free_limbs_used(edit searcher, notes, saved, spared)
+  win_back_essentials(edit searcher, notes, found, alone, spared)
 }
 
 // Whatever the search has missed, no note stays unplayable while a limb is free for it.
-fn with_free_limbs_used(
+fn use_free_limbs(
   edit searcher: Searcher,
   notes: [Note],
   found: [Stroke?],
@@ -446,15 +451,46 @@ fn with_free_limbs_used(
   }
 
   if plays_every_note(found) { return found }
-  limbs = free_limbs.filled_in(
-    edit searcher.pricer,
-    notes,
-    found.map(stroke => stroke?.limb),
-    _ => true,
-    spared,
-  )
-  filled = priced_as_searched(edit searcher.pricer, notes, limbs)
-  if is_better(notes, filled, found, spared) { filled } else { found }
+  given = found.map(stroke => stroke?.limb)
+  limbs = free_limbs.filled_in(edit searcher.pricer, notes, given, _ => true, spared)
+  keep_if_better(edit searcher, notes, limbs, found, spared)
+}
+
+fn search_with_foresight(
+  edit searcher: Searcher,
+  notes: [Note],
+  found: [Stroke?],
+  spared: Limb?,
+) -> List<Stroke?> {
+  proved require all_keep_rules(searcher.pricer.tower, notes, found)
+  claim if succeeds {
+    all_keep_rules(searcher.pricer.tower, notes, result) and improves(notes, result, found, spared)
+  }
+
+  if plays_every_note(found) { return found }
+  limbs = searcher.with_foresight(notes, spared)
+  foreseen = keep_if_better(edit searcher, notes, limbs, found, spared)
+  if foreseen == found { return found }
+
+  // In a long phrase, even that search can leave room for a note.
+  protected = win_back_essentials(edit searcher, notes, foreseen, found, spared)
+  use_free_limbs(edit searcher, notes, protected, spared)
+}
+
+// Has her module price the limbs that a search proposes, and returns `rival` unless they're better.
+fn keep_if_better(
+  edit searcher: Searcher,
+  notes: [Note],
+  limbs: [Limb?],
+  rival: [Stroke?],
+  spared: Limb?,
+) -> List<Stroke?> {
+  proved require all_keep_rules(searcher.pricer.tower, notes, rival)
+  claim if succeeds { all_keep_rules(searcher.pricer.tower, notes, result) }
+  claim if succeeds { result == rival or beats(notes, result, rival, spared) }
+
+  searched = priced_as_searched(edit searcher.pricer, notes, limbs)
+  if is_better(notes, searched, rival, spared) { searched } else { rival }
 }
 
 // Some of a phrase's notes, which the others mustn't crowd out.
@@ -467,8 +503,8 @@ fn Group.has(self, note: Note) -> Bool {
   }
 }
 
-// Leaves out the other notes, and assigns the group as if it were the whole piece.
-fn by_itself(edit searcher: Searcher, notes: [Note], group: Group, spared: Limb?) -> List<Stroke?> {
+// A trial assigns the group as if it were the whole piece, and gives the other notes no limb.
+fn trial_of(edit searcher: Searcher, notes: [Note], group: Group, spared: Limb?) -> List<Stroke?> {
   claim if succeeds { all_keep_rules(searcher.pricer.tower, notes, result) }
   claim if succeeds {
     kept = notes.filter(note => group.has(note))
@@ -490,7 +526,7 @@ fn by_itself(edit searcher: Searcher, notes: [Note], group: Group, spared: Limb?
   among_others(searcher.pricer.tower, notes, group, alone.chosen)
 }
 
-// Puts the group's strokes in their places, and leaves out the other notes.
+// Puts the group's strokes in their places, and none in those of the other notes.
 fn among_others(tower: Tower, notes: [Note], group: Group, given: [Stroke?]) -> List<Stroke?> {
   proved require all_keep_rules(tower, notes.filter(note => group.has(note)), given)
   spec kept = notes.filter(note => group.has(note))
@@ -534,7 +570,8 @@ fn among_others(tower: Tower, notes: [Note], group: Group, given: [Stroke?]) -> 
 
 // A thick phrase can crowd the ways that save a marked note or a tune note out of the search. So
 // for as long as leaving out lesser notes would save one, this searches again and holds on to it.
-fn with_essentials_saved(
+// It ends with no more of them unplayable than `alone` has.
+fn win_back_essentials(
   edit searcher: Searcher,
   notes: [Note],
   found: [Stroke?],
@@ -557,18 +594,17 @@ fn with_essentials_saved(
 
     if unplayable(notes, bare).essentials() < unplayable(notes, best).essentials() {
       limbs = searcher.limbs_for(notes, kept: played(notes, bare, :essential), spared: spared)
-      searched = priced_as_searched(edit searcher.pricer, notes, limbs)
-      best = if is_better(notes, searched, bare, spared) { searched } else { bare }
+      best = keep_if_better(edit searcher, notes, limbs, bare, spared)
     }
 
-    bare = with_room_made(edit searcher, notes, best)
+    bare = essentials_that_fit(edit searcher, notes, best)
     if unplayable(notes, bare).essentials() >= unplayable(notes, best).essentials() { return best }
   }
 }
 
 // The marked notes that are played, and any others that fit in among them. If none does, the same
 // for the marked notes and the tune together.
-fn with_room_made(edit searcher: Searcher, notes: [Note], found: [Stroke?]) -> List<Stroke?> {
+fn essentials_that_fit(edit searcher: Searcher, notes: [Note], found: [Stroke?]) -> List<Stroke?> {
   proved require found.size == notes.size
   claim if succeeds { all_keep_rules(searcher.pricer.tower, notes, result) }
 
