@@ -1,5 +1,5 @@
-// The terms in which plan.stet states its claims. They share no code with the planning that they
-// judge, so that one slip can't change both.
+// The terms in which the claims about an assignment are stated. They share no code with the
+// planning that they judge, so that one slip can't change both.
 import ./assignment { Stroke, keeps_rules }
 import ./music { Limb, Note, Tower }
 
