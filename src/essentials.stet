@@ -11,7 +11,7 @@ import ./rules {
   all_keep_rules, loses_no_more, unplayable_marked, unplayable_notes, unplayable_tune,
 }
 import ./search { Searcher }
-import ./stages { keep_if_better }
+import ./stages { try_limbs }
 
 // Some of a phrase's notes, which the others mustn't crowd out.
 type Group = marked | essential
@@ -140,7 +140,7 @@ pub fn win_back_essentials(
 
     if unplayable(notes, bare).essentials() < unplayable(notes, best).essentials() {
       limbs = searcher.limbs_for(notes, kept: played(notes, bare, :essential), spared: spared)
-      best = keep_if_better(edit searcher, notes, limbs, bare, spared)
+      best = try_limbs(edit searcher, notes, limbs, bare, spared)
     }
 
     bare = essentials_that_fit(edit searcher, notes, best)

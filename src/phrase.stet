@@ -18,7 +18,7 @@ import ./music { Limb, Note }
 import ./promises { costs_no_note, puts_marked_first, puts_tune_first }
 import ./rules { all_keep_rules, beats, improves, is_no_harder, is_no_loss, is_playable }
 import ./search { Route, Searcher }
-import ./stages { keep_if_better, search_in_stages }
+import ./stages { try_limbs, search_in_stages }
 
 // Passes 1 and 3, which give the phrase's assignment when no limb is spared.
 pub fn assign_unspared(edit searcher: Searcher, notes: [Note], split: [Stroke?]) -> List<Stroke?> {
@@ -157,6 +157,6 @@ fn spare_within_budget(
   limbs = rival.map(stroke => stroke?.limb)
   known = Route { limbs, by_spared: played_by(spared, rival), effort: effort(rival) }
   route = searcher.most_sparing(notes, spared, known, budget)
-  best = keep_if_better(edit searcher, notes, route.limbs, rival, spared)
+  best = try_limbs(edit searcher, notes, route.limbs, rival, spared)
   if budget is some(most) and effort(best) > most { rival } else { best }
 }

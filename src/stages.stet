@@ -49,7 +49,7 @@ fn search_once(
   rival_limbs = rival.map(stroke => stroke?.limb)
   guide = if spared is none { none } else { some(rival_limbs[..]) }
   limbs = searcher.limbs_for(notes, spared: spared, guide: guide)
-  keep_if_better(edit searcher, notes, limbs, rival, spared)
+  try_limbs(edit searcher, notes, limbs, rival, spared)
 }
 
 // Whatever the search has missed, no note stays unplayable while a limb is free for it.
@@ -67,7 +67,7 @@ fn use_free_limbs(
   if plays_every_note(found) { return found }
   given = found.map(stroke => stroke?.limb)
   limbs = free_limbs.filled_in(edit searcher.pricer, notes, given, _ => true, spared)
-  keep_if_better(edit searcher, notes, limbs, found, spared)
+  try_limbs(edit searcher, notes, limbs, found, spared)
 }
 
 fn search_with_foresight(
@@ -83,7 +83,7 @@ fn search_with_foresight(
 
   if plays_every_note(found) { return found }
   limbs = searcher.with_foresight(notes, spared)
-  foreseen = keep_if_better(edit searcher, notes, limbs, found, spared)
+  foreseen = try_limbs(edit searcher, notes, limbs, found, spared)
   if foreseen == found { return found }
 
   // In a long phrase, even that search can leave room for a note.
@@ -92,7 +92,7 @@ fn search_with_foresight(
 }
 
 // Has her module price the limbs that a search proposes, and returns `rival` unless they're better.
-pub fn keep_if_better(
+pub fn try_limbs(
   edit searcher: Searcher,
   notes: [Note],
   limbs: [Limb?],
