@@ -164,7 +164,7 @@ A phrase has too many assignments to try them all. So the search goes from note 
 
 In a phrase of any length, the search can miss the least effort, or the fewest notes for a spared limb, where there are more than 1,000 positions. Where the old split's effort limits the sparing, it can miss those in any long phrase.
 
-The other misses depend on how many notes come within the time that a limb needs to cross its keyboard. That's about a second with the usual measurements and tower, so there it takes a thick or fast passage. **Slow limbs and wide keyboards lengthen that time, and then a slow, thin passage can be enough.** At `feet speed 100` it's nearly ten seconds, and a slow stroke or a wider pedalboard adds to it too.
+Apart from that last case, a miss depends on how many notes come within the time that a limb needs to cross its keyboard. That's about a second with the usual measurements and tower, so there it takes a thick or fast passage. **Slow limbs and wide keyboards lengthen that time, and then a slow, thin passage can be enough.** At `feet speed 100` it's nearly ten seconds, and a slow stroke or a wider pedalboard adds to it too.
 
 If you suspect a miss, try marking the unplayable note or its neighbors.
 
