@@ -174,7 +174,7 @@ If you suspect a miss, try marking the unplayable note or its neighbors.
 | 3,000 notes | 2 or 3 seconds | |
 | 50,000 notes | About 20 seconds | 170 MB |
 | 50,000 notes that are far too thick and fast to play | Up to a minute | 270 MB |
-| 50,000 notes that are far too thick, with a tune and a spared limb | 72 seconds, in one run | |
+| 50,000 notes that are far too thick, with a tune and a spared limb | 72 to 100 seconds | 210 MB |
 | 10,000 notes in a thin passage, at `feet speed 100` with a foot spared | About 10 seconds | 50 MB |
 
 These make a piece slower:
